@@ -1,0 +1,27 @@
+test "each kind of line break is one space, and starts a new line" {
+  line_break = each("\n", "\r\n", "\r")
+  letter = Document("letter", "a{line_break}é{line_break}{line_break}c")
+  expect letter.text == "a é  c"
+  expect [0, 1, 2, 4, 5, 6].map(offset => letter.line_at(offset)) == [1, 1, 2, 2, 3, 4]
+}
+
+test "a form feed or a line separator is a space, but doesn't count as a line" {
+  letter = Document("letter", "a\u{c}b\u{2028}c")
+  expect letter.text == "a b c"
+  expect letter.line_at(4) == 1
+}
+
+test "a byte-order mark isn't part of the text" {
+  expect Document("letter", "\u{feff}Sir").text == "Sir"
+}
+
+test "an accent is composed with its letter" {
+  expect Document("letter", "cafe\u{301}").text == "caf\u{e9}"
+}
+
+test "an empty file has no text" { expect Document("letter", "").text == "" }
+
+test "nothing in a file or its name is unsafe to print" (name: Text, contents: Text) {
+  letter = Document(name, contents)
+  for char in "{letter.name}{letter.text}".chars { expect not char.is_unsafe_to_print() }
+}
