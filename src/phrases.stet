@@ -1,0 +1,80 @@
+// Finds every occurrence of a set of phrases in one pass over a text.
+import unicode
+import extra/multi_search
+import ./document
+
+pub type Case = matters | ignored
+
+// A phrase in a Document's form, with single spaces between its words.
+pub type Phrase = Text where it.size > 0
+
+// Returns none if what the user typed is blank.
+pub fn parse(typed: Str) -> Phrase? { Phrase.of(unicode.words(document.prepare(typed)).join(" ")) }
+
+// A range of bytes in a text.
+pub data Span { start: Size, end: Size } where start <= end
+
+pub type Finder { pub readonly phrases: List<Phrase>, case: Case, searcher: multi_search.Searcher }
+
+pub type TooManyPhrases {}
+
+// Of phrases that would match the same text, only the first is kept.
+pub fn Finder.new(given: [Phrase], case: Case) -> Finder {
+  var phrases = List<Phrase>(), keys = Set<List<u8>>()
+  for phrase in given {
+    key = SearchKey(phrase, case).text.into_bytes()
+    if not keys.has(key) {
+      keys.add(key)
+      phrases.push(phrase)
+    }
+  }
+
+  // The searcher's own `ignore_case` only knows ASCII, so the keys are folded instead.
+  needles = keys.keys()
+  searcher = multi_search.compile(needles.map(key => key[..]), :overlapping, ignore_case: false)
+    else fail TooManyPhrases {}
+  Finder { phrases, case, searcher }
+}
+
+// Calls `found` with each occurrence and the index of its phrase in `phrases`. The occurrences of
+// any one phrase come in order of position.
+pub fn Finder.each_occurrence(self, text: Str, found: fn(Int, Span)) {
+  key = SearchKey(text, @case)
+  @searcher.each_end(key.text.bytes, (end, index) => {
+    start = end - @searcher.needle_size(index)
+    found(index, Span { start: key.original_offset(start), end: key.original_offset(end) })
+  })
+}
+
+// A text without the differences that a search ignores. Each run of white space is one space, and
+// letters are folded if case is ignored. Both can change the size in bytes, so `anchors` records
+// each place where the key and the original drift further apart.
+type SearchKey { text: Text, anchors: List<Anchor> }
+type Anchor { in_key: Int, in_original: Int }
+
+fn SearchKey.new(original: Str, case: Case) -> SearchKey {
+  var text = "", anchors = List<Anchor>(), in_original = 0, follows_space = false
+  for char in original.chars {
+    size_before = text.size
+    if not char.is_space() {
+      text.push_char(if case is :ignored { unicode.fold_char(char) } else { char })
+    } else if not follows_space {
+      text.push(' ')
+    }
+
+    follows_space = char.is_space()
+    in_original += char.utf8_size()
+    if text.size - size_before != char.utf8_size() {
+      anchors.push(Anchor { in_key: text.size, in_original })
+    }
+  }
+
+  SearchKey { text, anchors }
+}
+
+// Converts an offset between two characters of the key to the same place in the original.
+fn SearchKey.original_offset(self, in_key: Int) -> Int {
+  passed = @anchors.partition_point(anchor => anchor.in_key <= in_key)
+  anchor = @anchors[..passed].last() else return in_key
+  anchor.in_original + (in_key - anchor.in_key)
+}
