@@ -1,0 +1,43 @@
+fn lines_of(typed: [Str], files: [(Str, Str)], width: Width) -> List<Text> {
+  given = typed.map(each_typed => phrases.parse(each_typed) else panic("a blank phrase"))
+  var concordance = Concordance(Finder(given, :matters)), lines = List<Text>()
+  for (name, contents) in files { concordance.add(Document(name, contents)) }
+  concordance.each_line(width, line => lines.push(line))
+  lines
+}
+
+test "occurrences are in order of phrase, file and position" {
+  files = [("z", "one two\none"), ("a", "two one")]
+  expect lines_of(["two", "three", "one"], files, 0) == [
+    "two (2 occurrences)",
+    "  z:1  [two]",
+    "  a:1  [two]",
+    "",
+    "three (0 occurrences)",
+    "",
+    "one (3 occurrences)",
+    "  z:1  [one]",
+    "  z:2  [one]",
+    "  a:1  [one]",
+  ]
+}
+
+test "a phrase that's wrapped is listed at the line where it starts" {
+  expect lines_of(["good faith"], [("a", "Sir,\r\nin good\r\nfaith,\r\nyours")], 6)
+    == ["good faith (1 occurrence)", "  a:2  r, in [good faith], your"]
+}
+
+test "the phrases line up, whatever is before them" {
+  files = [("a", "x one x"), ("手紙", "\n\n\n\n\n\n\n\n\n公共善x")]
+  expect lines_of(["x"], files, 5) == [
+    "x (3 occurrences)",
+    "  a:1           [x] one ",
+    "  a:1       one [x]",
+    "  手紙:10   共善[x]",
+  ]
+}
+
+test "a huge width adds no more padding than is needed" {
+  expect lines_of(["x"], [("a", "x, x")], Int.max_value())
+    == ["x (2 occurrences)", "  a:1     [x], x", "  a:1  x, [x]"]
+}
