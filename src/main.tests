@@ -1,0 +1,71 @@
+// These tests run the real main on a simulated machine.
+import server/scenarios { CommandResult, run_command, write_file }
+
+fn with_letters(scene: fn()) {
+  files: List<(Str, [u8])> = [
+    ("ann.txt", "Dear Sir,\nFor the common good faith is needed.\n"),
+    ("ben.txt", "Good faith, and the common\ngood.\n"),
+  ]
+  scenarios.run(main, autostart: false, files: files, scene)
+}
+
+fn printed(lines: [Str]) -> CommandResult { CommandResult { stdout: lines.join("\n") + "\n" } }
+
+test "the spec's overlapping phrases both appear" with scenarios {
+  with_letters(() => {
+    expect run_command("-p 'the common good' -p 'good faith' -w 8 ann.txt ben.txt") == printed([
+      "the common good (2 occurrences)",
+      "  ann.txt:2  ir, For [the common good] faith i",
+      "  ben.txt:1  th, and [the common good].",
+      "",
+      "good faith (1 occurrence)",
+      "  ann.txt:2   common [good faith] is need",
+    ])
+  })
+}
+
+test "case can be ignored, and the width is 30 by default" with scenarios {
+  with_letters(() => {
+    expect run_command("-i -p 'GOOD FAITH' ben.txt")
+      == printed(["GOOD FAITH (1 occurrence)", "  ben.txt:1  [Good faith], and the common good."])
+
+    write_file("long", "x" + "-".repeat(31))
+    expect run_command("-p x long")
+      == printed(["x (1 occurrence)", "  long:1  [x]{"-".repeat(30)}"])
+  })
+}
+
+test "a file that's named twice is searched once" with scenarios {
+  with_letters(() => {
+    expect run_command("-p Sir -w 0 ann.txt ./ann.txt ann.txt")
+      == printed(["Sir (1 occurrence)", "  ann.txt:1  [Sir]"])
+  })
+}
+
+test "every file that can't be read is named, and nothing is printed" with scenarios {
+  with_letters(() => {
+    write_file("latin1.txt", ['c', 'a', 'f', 0xe9])
+    expect run_command("-p good gone.txt ann.txt latin1.txt") == CommandResult {
+      exit_code: 1,
+      stderr: "concordance: \"gone.txt\": no such file or folder\n"
+        + "concordance: \"latin1.txt\": it isn't UTF-8 text\n",
+    }
+  })
+}
+
+table Mistake | arguments: Str       | message: Str {
+  no_phrase   | "ann.txt"            | "give at least one phrase"
+  no_file     | "-p good"            | "too few arguments"
+  blank       | "-p ' ' ann.txt"     | "a phrase can't be blank"
+  negative    | "-p a -w -1 ann.txt" | "can't be negative"
+  no_number   | "-p a -w x ann.txt"  | "has to be an integer"
+}
+
+test "a mistake on the command line exits with 2" with scenarios {
+  mistake = each(Mistake.all)
+  with_letters(() => {
+    outcome = run_command(mistake.arguments)
+    expect outcome.exit_code == 2 and outcome.stdout == ""
+    expect outcome.stderr.contains(mistake.message)
+  })
+}
