@@ -9,23 +9,30 @@ import ./phrases { Finder, Phrase }
 // Lists every occurrence of each phrase in UTF-8 text files, in the middle of its context.
 data Options {
   files: Files,
-  phrases: List<Text>,  // a phrase to find, which can be repeated
-  width: Width = 30,    // columns of context on each side
-  ignore_case: Bool,    // treat capital and small letters alike
-} where not phrases.is_empty(), "give at least one phrase, with --phrase"
+  phrases: List<Text>,           // a phrase to find, which can be repeated
+  phrase_files: List<cli.File>,  // a list of phrases, with one on each line
+  width: Width = 30,             // columns of context on each side
+  ignore_case: Bool,             // treat capital and small letters alike
+}
 
 type Files = List<cli.File> where it.size > 0
 
 Options is cli.Cli {
   files as "FILE",
   phrases as "-p --phrase PHRASE",
+  phrase_files as "-f --phrase-file LIST",
   width as "-w --width N",
   ignore_case as "-i --ignore-case"
 }
 
 fn main() -> u8 {
   options = cli.read<Options>("concordance") catch e { return cli.report(e) }
-  finder = make_finder(options) catch e { return cli.report(e) }
+  finder = make_finder(options) catch e {
+    return match e {
+      cli.Error(mistake) => cli.report(mistake)
+      io.Error(failure) => io.report(1, "concordance: {failure}")
+    }
+  }
 
   var gathered = Concordance(finder)
   if not add_files(edit gathered, options.files) { return 1 }
@@ -38,7 +45,12 @@ fn main() -> u8 {
 }
 
 fn make_finder(options: Options) -> Finder {
-  given = options.phrases.map(typed => phrase_argument(typed))
+  var given = options.phrases.map(typed => phrase_argument(typed))
+  for file in options.phrase_files { given.append(phrases.parse_list(io.read_text(file.path()))) }
+  if given.is_empty() {
+    fail cli.invalid("concordance", "give at least one phrase, with --phrase or --phrase-file")
+  }
+
   Finder(given, if options.ignore_case { :ignored } else { :matters }) catch _ {
     fail cli.invalid("concordance", "the phrases are too many to search for at once")
   }

@@ -35,6 +35,33 @@ test "case can be ignored, and the width is 30 by default" with scenarios {
   })
 }
 
+test "the phrases in a list come after those on the command line" with scenarios {
+  with_letters(() => {
+    write_file("list", "needed\n\nDear\n")
+    expect run_command("-f list -p Sir -w 0 ann.txt") == printed([
+      "Sir (1 occurrence)",
+      "  ann.txt:1  [Sir]",
+      "",
+      "needed (1 occurrence)",
+      "  ann.txt:2  [needed]",
+      "",
+      "Dear (1 occurrence)",
+      "  ann.txt:1  [Dear]",
+    ])
+  })
+}
+
+test "a list of phrases that's missing or blank is refused" with scenarios {
+  with_letters(() => {
+    expect run_command("-p Sir -f list ann.txt")
+      == CommandResult { exit_code: 1, stderr: "concordance: \"list\": no such file or folder\n" }
+
+    write_file("list", " \n")
+    outcome = run_command("-f list ann.txt")
+    expect outcome.exit_code == 2 and outcome.stderr.contains("give at least one phrase")
+  })
+}
+
 test "a file that's named twice is searched once" with scenarios {
   with_letters(() => {
     expect run_command("-p Sir -w 0 ann.txt ./ann.txt ann.txt")

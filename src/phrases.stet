@@ -11,6 +11,11 @@ pub type Phrase = Text where it.size > 0
 // Returns none if what the user typed is blank.
 pub fn parse(typed: Str) -> Phrase? { Phrase.of(unicode.words(document.prepare(typed)).join(" ")) }
 
+// Reads a phrase from each line that isn't blank.
+pub fn parse_list(contents: Str) -> List<Phrase> {
+  document.split_lines(contents).filter_map(line => parse(line))
+}
+
 // A range of bytes in a text.
 pub data Span { start: Size, end: Size } where start <= end
 

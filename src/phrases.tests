@@ -15,6 +15,7 @@ fn found_in(text: Str, typed: [Str], case: Case = :matters) -> List<Text> {
 expect parse("  good \t\n faith\u{a0}") == "good faith"
 expect parse("cafe\u{301}") == "caf\u{e9}"
 expect parse(each("", " ", "\n\u{3000}")) is none
+expect parse_list("\u{feff}good faith\r\n\r\n  \nSir\rMadam") == ["good faith", "Sir", "Madam"]
 
 test "phrases that overlap each other are all found" {
   expect found_in("the common good faith", ["the common good", "good faith", "common"])
