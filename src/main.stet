@@ -4,6 +4,7 @@ import system
 import ./concordance { Concordance }
 import ./document { Document }
 import ./excerpts { Width }
+import ./output
 import ./phrases { Finder, Phrase }
 
 // Lists every occurrence of each phrase in UTF-8 text files, in the middle of its context.
@@ -37,9 +38,7 @@ fn main() -> u8 {
   var gathered = Concordance(finder)
   if not add_files(edit gathered, options.files) { return 1 }
 
-  io.with_stdout(add => gathered.each_line(options.width, line => add("{line}\n"))) catch e {
-    return io.report(1, "concordance: {e}")
-  }
+  output.show(gathered, options.width) catch e { return io.report(1, "concordance: {e}") }
 
   0
 }

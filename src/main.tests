@@ -1,4 +1,5 @@
 // These tests run the real main on a simulated machine.
+import exec { Script }
 import server/scenarios { CommandResult, run_command, write_file }
 
 fn with_letters(scene: fn()) {
@@ -94,5 +95,55 @@ test "a mistake on the command line exits with 2" with scenarios {
     outcome = run_command(mistake.arguments)
     expect outcome.exit_code == 2 and outcome.stdout == ""
     expect outcome.stderr.contains(mistake.message)
+  })
+}
+
+// The simulated terminal has 80 columns and 24 rows.
+fn run_on_terminal(arguments: Str) -> CommandResult {
+  run_command("PAGER=my-pager {arguments}", has_terminal: true)
+}
+
+test "output that fits on the screen isn't paged" with scenarios {
+  with_letters(() => {
+    write_file("a", "x\n".repeat(22))
+    expect run_on_terminal("-p x -w 0 a").stdout.lines().size == 23
+    expect Exec.calls.is_empty()
+  })
+}
+
+test "longer output goes to the user's pager, all of it" with scenarios {
+  count = each(23, 6000)
+  with_letters(() => {
+    write_file("a", "x\n".repeat(count))
+    plain = run_command("PAGER=my-pager -p x -w 0 a")
+    expect plain.stdout.lines().size == count + 1 and Exec.calls.is_empty()
+
+    Exec.register("sh", Script { steps: [:read_to_end] })
+    expect run_on_terminal("-p x -w 0 a") == CommandResult {}
+    expect Exec.calls.size == 1 and Exec.calls[0][2].ends_with("exec my-pager")
+    expect Exec.stdin_of(0) == plain.stdout
+  })
+}
+
+test "lines that wrap count toward the length" with scenarios {
+  with_letters(() => {
+    write_file("a", "{"-".repeat(50)}x{"-".repeat(50)}\n".repeat(12))
+    Exec.register("sh", Script { steps: [:read_to_end] })
+    expect run_on_terminal("-p x -w 50 a") == CommandResult {}
+    expect Exec.calls.size == 1
+  })
+}
+
+test "quitting the pager early is fine, but a pager that fails is reported" with scenarios {
+  code = each(0, 127)
+  with_letters(() => {
+    write_file("a", "x\n".repeat(6000))
+    Exec.register("sh", Script { code })
+    expect run_on_terminal("-p x -w 0 a")
+      == if code == 0 {
+        CommandResult {}
+      } else {
+        CommandResult { exit_code: 1, stderr: "concordance: the pager exited with 127\n" }
+      }
   })
 }
