@@ -10,7 +10,7 @@ import ./phrases { Finder, Phrase }
 // Lists every occurrence of each phrase in UTF-8 text files, in the middle of its context.
 data Options {
   files: Files,
-  phrases: List<Text>,           // a phrase to find, which can be repeated
+  phrases: List<Text>,           // a phrase to find
   phrase_files: List<cli.File>,  // a list of phrases, with one on each line
   width: Width = 30,             // columns of context on each side
   ignore_case: Bool,             // treat capital and small letters alike
