@@ -41,3 +41,18 @@ test "a huge width adds no more padding than is needed" {
   expect lines_of(["x"], [("a", "x, x")], Int.max_value())
     == ["x (2 occurrences)", "  a:1     [x], x", "  a:1  x, [x]"]
 }
+
+test "any piece of any text is found, and each line is safe to print" (
+  before: Text,
+  typed: Text,
+  after: Text,
+  width: u8,
+) {
+  // The bars keep the phrase from being blank, or from composing with its neighbors.
+  phrase = "|{typed}|"
+  lines = lines_of([phrase], [("a", "{before}{phrase}{after}")], width)
+  expect lines.size >= 2
+  for line in lines {
+    expect not line.char_list().any(char => char.is_unsafe_to_print())
+  }
+}
