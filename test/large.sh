@@ -1,0 +1,26 @@
+#!/bin/sh
+# Runs the built program, $PROGRAM, on a 20 MB collection, and on a file that's one long line.
+set -eu
+
+# Every pair of lines has each phrase once. The two overlap, and both span the line break.
+awk 'BEGIN { for (i = 0; i < 250000; i++) {
+  print "I remain, Sir, a friend to The Common Good"
+  print "faith obliges me to say “so” in a café."
+} }' > letters.txt
+
+"$PROGRAM" -i -w 5 -p 'the common good faith' -p 'good faith obliges' letters.txt > out
+cat > expected <<'END'
+the common good faith (250,000 occurrences)
+  letters.txt:1       d to [The Common Good faith] obli
+  letters.txt:499999  d to [The Common Good faith] obli
+
+good faith obliges (250,000 occurrences)
+  letters.txt:1       mmon [Good faith obliges] me t
+  letters.txt:499999  mmon [Good faith obliges] me t
+END
+sed -n '1,2p; 250001,250004p; 500003,$p' out | diff expected -
+
+# The work for each occurrence mustn't depend on the length of its line.
+head -c 500000 /dev/zero | tr '\0' a > line.txt
+"$PROGRAM" -p aa line.txt > out
+test "$(grep -c -F '[aa]' out)" = 499999
