@@ -19,3 +19,23 @@
 5. Each occurrence takes one line: line breaks are shown as spaces, and nothing in a file can
    garble my terminal.
 6. I never get a concordance that silently leaves out one of my files.
+
+## Other rules
+- An occurrence's line is the one where it starts. LF, CR LF and CR each end a line, and each is
+  shown as one space. The break that ends the last line isn't shown, nor is a byte-order mark.
+- Tabs, form feeds and Unicode's line separators are shown as spaces, but don't count as lines.
+  Other control characters and direction marks are shown as U+FFFD, and are searched as that too.
+- Files and phrases are put in Unicode's composed form (NFC), so the two encodings of `é` match
+  each other. Accents and punctuation always matter.
+- Ignoring case works in every alphabet, one letter for one: `ſ` matches `s`, but `ß` doesn't match
+  `ss`.
+- A character is what a reader sees as one, such as a letter with its marks. If a match begins or
+  ends inside one, the brackets take in all of it. A window may end in the middle of a word.
+- White space around a phrase is ignored. A blank `--phrase` is refused, and a blank line in a list
+  is skipped.
+- Phrases that would match the same text are listed once, under the first spelling. A file that's
+  named twice, by any path, is searched once, under the first name.
+- A phrase that never occurs still gets its heading, with 0 occurrences.
+- If any file can't be read or isn't UTF-8, each such file is named, and no concordance is printed.
+- Output is long if it wouldn't fit on the terminal along with a prompt, counting lines that wrap.
+  Output to a file or a pipe is never paged.
