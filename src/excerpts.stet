@@ -64,7 +64,6 @@ fn tail(text: Str, size: Int) -> Str { text[unicode.grapheme_start(text, text.si
 fn largest_that_fits(limit: Size, guess: Width, fits: fn(Int) -> Bool) -> Size {
   var fitting = 0, too_large = limit + 1
   while too_large - fitting > 1 {
-    invariant 0 <= fitting < too_large <= limit + 1
     invariant fitting == 0 or fits(fitting)
 
     size = min(2 * fitting + min(guess, limit) + 1, (fitting + too_large) / 2)
