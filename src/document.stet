@@ -2,6 +2,9 @@
 import unicode
 import ./display
 
+const byte_order_mark = "\u{feff}"
+const line_endings = ascii_set("\r\n")
+
 // `text` is the whole file on one line, and `line_breaks` has the offset of each space in it that
 // stands for the end of a line.
 pub type Document { pub readonly name: Text, pub readonly text: Text, line_breaks: List<Int> }
@@ -27,7 +30,14 @@ pub fn Document.line_at(self, offset: Int) -> Int {
 
 // Splits a file at LF, CR LF or CR, and leaves out any byte-order mark.
 pub fn split_lines(contents: Str) -> List<Str> {
-  contents.lines().flat_map(line => line.split('\r').list())
+  var lines = List<Str>(), rest = contents.trim_prefix(byte_order_mark)
+  while not rest.is_empty() {
+    end = rest.bytes.find_in(line_endings) else rest.size
+    lines.push(rest[..end])
+    rest = rest[end..].trim_prefix("\r").trim_prefix("\n")
+  }
+
+  lines
 }
 
 // Puts text in the form that a Document has. Accents are composed with their letters, so that the

@@ -5,6 +5,12 @@ test "each kind of line break is one space, and starts a new line" {
   expect [0, 1, 2, 4, 5, 6].map(offset => letter.line_at(offset)) == [1, 1, 2, 2, 3, 4]
 }
 
+test "the break that ends the last line isn't shown" {
+  line_break = each("\n", "\r\n", "\r")
+  expect Document("letter", "a{line_break}").text == "a"
+  expect Document("letter", "a{line_break}{line_break}").text == "a "
+}
+
 test "a form feed or a line separator is a space, but doesn't count as a line" {
   letter = Document("letter", "a\u{c}b\u{2028}c")
   expect letter.text == "a b c"
