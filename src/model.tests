@@ -3,67 +3,130 @@
 import server/scenarios { CommandResult, run_command, write_file }
 import ./main
 
-// There are only a few letters, so that phrases often match and overlap. The three forms of s
-// differ only in case, and the long one is a byte longer than the others.
-table Symbol | written: Str | shown: Str | small: Str | columns: Int {
-  s          | "s"          | "s"        | "s"        | 1
-  space      | " "          | " "        | " "        | 1
-  capital_s  | "S"          | "S"        | "s"        | 1
-  line_feed  | "\n"         | " "        | " "        | 1
-  long_s     | "ſ"          | "ſ"        | "s"        | 1
-  wide       | "善"         | "善"       | "善"       | 2
-  crlf       | "\r\n"       | " "        | " "        | 1
-  accented   | "E\u{301}"   | "É"        | "é"        | 1
-  tab        | "\t"         | " "        | " "        | 1
+// The three forms of s differ only in case, and the long one is a byte longer than the others. The
+// underline is a mark that no letter composes with.
+table Symbol      | written: Str | shown: Str | small: Str | columns: Int {
+  s               | "s"          | "s"        | "s"        | 1
+  space           | " "          | " "        | " "        | 1
+  capital_s       | "S"          | "S"        | "s"        | 1
+  line_feed       | "\n"         | " "        | " "        | 1
+  long_s          | "ſ"          | "ſ"        | "s"        | 1
+  wide            | "善"         | "善"       | "善"       | 2
+  crlf            | "\r\n"       | " "        | " "        | 1
+  accented        | "E\u{301}"   | "É"        | "é"        | 1
+  composed        | "é"          | "é"        | "é"        | 1
+  tab             | "\t"         | " "        | " "        | 1
+  lone_cr         | "\r"         | " "        | " "        | 1
+  line_separator  | "\u{2028}"   | " "        | " "        | 1
+  no_break_space  | "\u{a0}"     | "\u{a0}"   | "\u{a0}"   | 1
+  byte_order_mark | "\u{feff}"   | "\u{feff}" | "\u{feff}" | 0
+  escape          | "\u{1b}"     | "\u{fffd}" | "\u{fffd}" | 1
+  right_to_left   | "\u{202e}"   | "\u{fffd}" | "\u{fffd}" | 1
+  underline       | "\u{332}"    | "\u{332}"  | "\u{332}"  | 0
 }
 
-table Wanted | text: Str {
-  s          | "s"
-  ss         | "ss"
-  s_s        | "s s"
-  s_wide     | "s善"
-  wide_s     | "善 S"
-  accented   | "é"
+data File { name: Text, contents: List<Symbol> }
+
+// `typed` has the phrases for -p, and `list` is the file for -f.
+data Request {
+  files: List<File>,
+  typed: List<List<Symbol>>,
+  list: List<Symbol>,
+  width: Int,
+  ignores_case: Bool,
 }
 
-type SmallWidth = Int where 0 <= it <= 6
 type Row { place: Text, before: List<Symbol>, rest: Text }
 
-fn Symbol.is_blank(self) -> Bool { @shown == " " }
-fn Symbol.ends_line(self) -> Bool { self is :line_feed | :crlf }
+fn Symbol.is_blank(self) -> Bool { @shown == " " or self is :no_break_space }
+fn Symbol.ends_line(self) -> Bool { self is :line_feed | :crlf | :lone_cr }
+
+fn Symbol.searched(self, ignores_case: Bool) -> Str {
+  if ignores_case { @small } else { @shown }
+}
+
+fn written(symbols: [Symbol]) -> Text { symbols.map(symbol => symbol.written).join("") }
 fn show(symbols: [Symbol]) -> Text { symbols.map(symbol => symbol.shown).join("") }
 fn columns(symbols: [Symbol]) -> Int { symbols.sum(symbol => symbol.columns) }
 
-// Returns where the phrase ends, if it occurs at `start`.
-fn match_end(text: [Symbol], start: Int, phrase: Str, ignores_case: Bool) -> Int? {
-  var at = start
-  for char in phrase.chars {
-    symbol = try text.get(at)
-    is_same = if ignores_case {
-      symbol.small == "{char.lower_ascii()}"
-    } else {
-      symbol.shown == "{char}"
-    }
+// A file's text has neither its byte-order mark nor the break that ends its last line.
+fn text_of(contents: [Symbol]) -> List<Symbol> {
+  var text = List<Symbol>()
+  for at, symbol in contents {
+    if at == 0 and symbol is :byte_order_mark { continue }
+    if symbol is :line_feed and contents.get(at - 1) == Symbol.lone_cr { continue }
+    text.push(symbol)
+  }
 
-    if not is_same { return none }
-    at += 1
-    while char == ' ' and at < text.size and text[at].is_blank() { at += 1 }
+  if text.last() is some(last) and last.ends_line() { _ = text.pop() }
+  text
+}
+
+// A mark belongs to whatever is before it, unless that's invisible.
+fn is_inside_character(text: [Symbol], at: Int) -> Bool {
+  0 < at < text.size and text[at] is :underline and text[at - 1] is not :byte_order_mark
+}
+
+// Leaves one space between the words, and none around them.
+fn phrase_of(typed: [Symbol]) -> List<Symbol> {
+  var phrase = List<Symbol>()
+  for at, symbol in typed {
+    if symbol.is_blank() { continue }
+    if not phrase.is_empty() and typed[at - 1].is_blank() { phrase.push(:space) }
+    phrase.push(symbol)
+  }
+
+  phrase
+}
+
+// Returns the phrases in the order given, without blanks or repeats.
+fn Request.phrases(self) -> List<List<Symbol>> {
+  var given = copy @typed
+  given.push([])
+  for symbol in text_of(@list) {
+    if symbol.ends_line() { given.push([]) } else { given[given.size - 1].push(symbol) }
+  }
+
+  var phrases = List<List<Symbol>>()
+  for typed in given {
+    phrase = phrase_of(typed)
+    is_repeat = phrases.any(earlier => match_end(phrase, 0, earlier, @ignores_case) == phrase.size)
+    if not phrase.is_empty() and not is_repeat { phrases.push(phrase) }
+  }
+
+  phrases
+}
+
+// Returns where the phrase ends, if it occurs at `start`.
+fn match_end(text: [Symbol], start: Int, phrase: [Symbol], ignores_case: Bool) -> Int? {
+  var at = start
+  for wanted in phrase {
+    symbol = try text.get(at)
+    if wanted.is_blank() {
+      if not symbol.is_blank() { return none }
+      while at < text.size and text[at].is_blank() { at += 1 }
+    } else {
+      if symbol.searched(ignores_case) != wanted.searched(ignores_case) { return none }
+      at += 1
+    }
   }
 
   at
 }
 
-fn rows_in(name: Str, file: [Symbol], phrase: Str, width: Int, ignores_case: Bool) -> List<Row> {
-  // The line break that ends the last line isn't context.
-  text = if file.last() is some(last) and last.ends_line() { file[..file.size - 1] } else { file }
+fn Request.rows_in(self, file: File, phrase: [Symbol]) -> List<Row> {
+  text = text_of(file.contents)
   var rows = List<Row>()
-  for start in 0..text.size {
-    end = match_end(text, start, phrase, ignores_case) else continue
+  for position in 0..text.size {
+    var start = position, end = match_end(text, position, phrase, @ignores_case) else continue
+    while is_inside_character(text, start) { start -= 1 }
+    while is_inside_character(text, end) { end += 1 }
+
     var first = 0, last = text.size
-    while columns(text[first..start]) > width { first += 1 }
-    while columns(text[end..last]) > width { last -= 1 }
+    while columns(text[first..start]) > @width or is_inside_character(text, first) { first += 1 }
+    while columns(text[end..last]) > @width or is_inside_character(text, last) { last -= 1 }
     rows.push(Row {
-      place: "{name}:{text[..start].count(symbol => symbol.ends_line()) + 1}",
+      place: "{file.name}:{text[..position].count(symbol => symbol.ends_line()) + 1}",
       before: copy text[first..start],
       rest: "[{show(text[start..end])}]{show(text[end..last])}",
     })
@@ -72,8 +135,9 @@ fn rows_in(name: Str, file: [Symbol], phrase: Str, width: Int, ignores_case: Boo
   rows
 }
 
-fn group(phrase: Str, rows: [Row]) -> Text {
-  var lines = "{phrase} ({rows.size} occurrence{if rows.size == 1 { "" } else { "s" }})\n"
+fn Request.group(self, phrase: [Symbol]) -> Text {
+  rows = @files.flat_map(file => @rows_in(file, phrase))
+  var lines = "{show(phrase)} ({rows.size} occurrence{if rows.size == 1 { "" } else { "s" }})\n"
   place_columns = rows.map(row => row.place.size).max() else 0
   before_columns = rows.map(row => columns(row.before)).max() else 0
   for row in rows {
@@ -84,29 +148,88 @@ fn group(phrase: Str, rows: [Row]) -> Text {
   lines
 }
 
+fn Request.arguments(self) -> Text {
+  var arguments = "-w {@width}{if @ignores_case { " -i" } else { "" }}"
+  if not @list.is_empty() { arguments.add(" -f list") }
+  for typed in @typed { arguments.add(" -p '{written(typed)}'") }
+  for file in @files { arguments.add(" {file.name}") }
+  arguments
+}
+
+fn expect_model_output(request: Request) {
+  phrases = request.phrases()
+  scenarios.run(main.main, autostart: false, () => {
+    write_file("list", written(request.list))
+    for file in request.files { write_file(file.name, written(file.contents)) }
+
+    outcome = run_command(request.arguments())
+    if phrases.is_empty() or request.typed.any(typed => phrase_of(typed).is_empty()) {
+      expect outcome.exit_code == 2 and outcome.stdout == ""
+    } else {
+      groups = phrases.map(phrase => request.group(phrase))
+      expect outcome == CommandResult { stdout: groups.join("\n") }
+    }
+  })
+}
+
+// Each run spells everything with s, a space and three symbols that it draws, so that phrases often
+// match and overlap.
+type Letter = Int where 0 <= it < 5
+type Spelling = List<Letter> where it.size <= 3
+type SmallWidth = Int where 0 <= it <= 6
+
+table Ending | symbol: Symbol {
+  line_feed  | :line_feed
+  crlf       | :crlf
+  lone_cr    | :lone_cr
+}
+
 test "the whole output matches the model" (
-  first_file: List<Symbol>,
-  second_file: List<Symbol>,
-  first_phrase: Wanted,
-  more_phrases: List<Wanted>,
+  drawn: [Symbol; 3],
+  first_file: List<Letter>,
+  second_file: List<Letter>,
+  typed: List<Spelling>,
+  listed: List<(Spelling, Ending)>,
   width: SmallWidth,
   ignores_case: Bool,
 ) with scenarios {
-  var arguments = "z a -w {width}{if ignores_case { " -i" } else { "" }}"
-  var listed = Set<Wanted>(), groups = List<Text>()
-  for wanted in [first_phrase] + more_phrases {
-    arguments.add(" -p '{wanted.text}'")
-    if listed.has(wanted) { continue }
+  alphabet = [Symbol.s, drawn[0], drawn[1], drawn[2], :space]
+  files = [("z", first_file), ("a", second_file)].map(((name, letters)) => {
+    File { name, contents: letters.map(letter => alphabet[letter]) }
+  })
 
-    listed.add(wanted)
-    rows = rows_in("z", first_file, wanted.text, width, ignores_case)
-      + rows_in("a", second_file, wanted.text, width, ignores_case)
-    groups.push(group(wanted.text, rows))
+  // One blank -p would have the whole run refused, so only the list gets those.
+  phrases = typed.map(letters => letters.map(letter => alphabet[letter]))
+  expect_model_output(Request {
+    files,
+    typed: phrases.filter(phrase => not phrase.all(symbol => symbol.is_blank())),
+    list: listed.flat_map(((letters, ending)) => {
+      letters.map(letter => alphabet[letter]) + [ending.symbol]
+    }),
+    width,
+    ignores_case,
+  })
+}
+
+// Drawn files seldom have a rare pair at their very start or end, so this tries them all.
+test "every file of up to three symbols matches the model" with scenarios {
+  first = each(Symbol.all)
+  var files: List<File> = [File { name: "one", contents: [first] }]
+  for second in Symbol.all {
+    files.push(File { name: second.name, contents: [first, second] })
+    for third in Symbol.all {
+      files.push(File { name: "{second.name}-{third.name}", contents: [first, second, third] })
+    }
   }
 
-  scenarios.run(main.main, autostart: false, () => {
-    write_file("z", first_file.map(symbol => symbol.written).join(""))
-    write_file("a", second_file.map(symbol => symbol.written).join(""))
-    expect run_command(arguments) == CommandResult { stdout: groups.join("\n") }
-  })
+  // The list begins with the same symbol, and then has each one on a line.
+  list = [first] + Symbol.all.flat_map(symbol => [symbol, Symbol.line_feed])
+  typed: List<List<Symbol>> = [[:s], [:s, :s], [:s, :space, :s], [:wide, :tab, :capital_s]]
+  expect_model_output(Request { files, typed, list, width: 1, ignores_case: each(false, true) })
+}
+
+test "a phrase of one symbol is refused only if it's blank" with scenarios {
+  symbol = each(Symbol.all)
+  files: List<File> = [File { name: "a", contents: copy Symbol.all }]
+  expect_model_output(Request { files, typed: [[symbol]], list: [], width: 2, ignores_case: false })
 }
