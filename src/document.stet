@@ -7,31 +7,85 @@ const line_endings = ascii_set("\r\n")
 
 // `text` is the whole file on one line, and `line_breaks` has the offset of each space in it that
 // stands for the end of a line.
-pub type Document { pub readonly name: Text, pub readonly text: Text, line_breaks: List<Int> }
+pub type Document {
+  pub readonly name: Text,
+  pub readonly text: Text,
+  pub readonly lines: ProofOnly<List<List<u8>>>,
+  line_breaks: List<Int>,
+}
+  claim display.is_safe(@name) and display.is_safe(@text)
+  claim @text == @lines.join(" ")
+  claim are_breaks_of(@lines, @line_breaks)
+
+// Where the line with this number, from 1, ends once the lines are joined.
+spec fn line_end(lines: [[u8]], number: Int) -> Int {
+  require 0 <= number <= lines.size
+
+  lines[..number].sum(line => line.size + 1) - 1
+}
+
+spec fn are_breaks_of(lines: [[u8]], line_breaks: [Int]) -> Bool {
+  line_breaks.size == max(lines.size - 1, 0)
+    and every at, line_break in line_breaks { line_break == line_end(lines, at + 1) }
+}
 
 pub fn Document.new(name: Str, contents: Str) -> Document {
-  var text = "", line_breaks = List<Int>()
-  for index, line in split_lines(contents) {
+  claim utf8_chars(result.name) == display.shown_codes(name)
+
+  // It has each of the file's lines, in order.
+  claim result.lines.size == split_lines(contents).size
+  claim every at, line in split_lines(contents) { result.lines[at] == prepare(line) }
+
+  var text = "", line_breaks = List<Int>(), lines: ProofOnly<List<List<u8>>> = proof_only([])
+  given = split_lines(contents)
+  for index, line in given {
+    invariant lines.size == index and text == lines.join(" ") and display.is_safe(text)
+    invariant every at in 0..index { lines[at] == prepare(given[at]) }
+    invariant index == 0 or text.size == line_end(lines, index)
+    invariant are_breaks_of(lines, line_breaks)
+
     if index > 0 {
       line_breaks.push(text.size)
       text.push(' ')
     }
 
-    text.add(prepare(line))
+    prepared = prepare(line)
+    text.add(prepared)
+    lines = proof_only(lines + [prepared.bytes])
   }
 
-  Document { name: display.one_line(name), text, line_breaks }
+  Document { name: display.one_line(name), text, lines, line_breaks }
+}
+
+// The space that stands for a line's end counts as part of that line.
+pub spec fn Document.is_on_line(self, offset: Int, number: Int) -> Bool {
+  1 <= number <= @lines.size and line_end(@lines, number - 1) < offset <= line_end(@lines, number)
 }
 
 // Returns the number, from 1, of the line that the byte at `offset` in `text` came from.
 pub fn Document.line_at(self, offset: Int) -> Int {
+  claim if 0 <= offset < @text.size { @is_on_line(offset, result) }
+
   @line_breaks.partition_point(line_break => line_break < offset) + 1
+}
+
+// LF, CR LF and CR each end a line, and the last line needs no ending.
+spec fn lines_in(bytes: [u8]) -> [[u8]] {
+  if bytes.size == 0 { return [] }
+  end = bytes.find_where(byte => byte == '\r' or byte == '\n') else return [bytes]
+  ending_size = if appears_at(bytes, "\r\n", end) { 2 } else { 1 }
+  [bytes[..end]] + lines_in(bytes[end + ending_size..])
 }
 
 // Splits a file at LF, CR LF or CR, and leaves out any byte-order mark.
 pub fn split_lines(contents: Str) -> List<Str> {
+  spec body = if contents.starts_with("\u{feff}") { contents.bytes[3..] } else { contents.bytes }
+  claim result == lines_in(body)
+
   var lines = List<Str>(), rest = contents.trim_prefix(byte_order_mark)
   while not rest.is_empty() {
+    invariant lines + lines_in(rest) == lines_in(body)
+
     end = rest.bytes.find_in(line_endings) else rest.size
     lines.push(rest[..end])
     rest = rest[end..].trim_prefix("\r").trim_prefix("\n")
@@ -42,4 +96,9 @@ pub fn split_lines(contents: Str) -> List<Str> {
 
 // Puts text in the form that a Document has. Accents are composed with their letters, so that the
 // two ways to encode é match each other.
-pub fn prepare(text: Str) -> Text { display.one_line(unicode.nfc(text)) }
+pub fn prepare(text: Str) -> Text {
+  claim display.is_safe(result)
+  claim utf8_chars(result) == display.shown_codes(unicode.nfc(text))
+
+  display.one_line(unicode.nfc(text))
+}
