@@ -9,6 +9,32 @@ pub type Width = Int where it >= 0, "can't be negative"
 // Three pieces of a text that follow one another. `phrase` begins at the offset `start`.
 pub data Excerpt { before: Str, phrase: Str, after: Str, start: Size }
 
+// `end` is `offset` if that's between characters, or else the end of one that begins before it.
+spec fn is_character_end(text: Str, offset: Size, end: Int) -> Bool {
+  start = unicode.grapheme_start(text, offset)
+  if start == offset { return end == offset }
+  any last in start..offset {
+    text.is_boundary(last) and end == last + unicode.first_grapheme_size(text[last..])
+  }
+}
+
+// `window` is the start of `text`. It's all of it, or else the next place to cut is too far.
+spec fn is_fullest_start(text: Str, window: Str, width: Int) -> Bool {
+  any at in 0..=text.size {
+    window.size == unicode.grapheme_start(text, at)
+      and (at == text.size
+        or unicode.display_width(text[..unicode.grapheme_start(text, at + 1)]) > width)
+  }
+}
+
+// The same, for the end of `text`.
+spec fn is_fullest_end(text: Str, window: Str, width: Int) -> Bool {
+  any at in 0..=text.size {
+    text.size - window.size == unicode.grapheme_start(text, at)
+      and (at == 0 or unicode.display_width(text[unicode.grapheme_start(text, at - 1)..]) > width)
+  }
+}
+
 pub fn around(text: Str, found: Span, width: Width) -> Excerpt {
   require found.start < found.end <= text.size
   claim unicode.display_width(result.before) <= width
@@ -19,6 +45,14 @@ pub fn around(text: Str, found: Span, width: Width) -> Excerpt {
   claim text.bytes[..result.start].ends_with(result.before)
   claim text.bytes[result.start..].starts_with(result.phrase)
   claim text.bytes[result.start + result.phrase.size..].starts_with(result.after)
+
+  // The phrase has no character that the match didn't touch.
+  claim result.start == unicode.grapheme_start(text, found.start)
+  claim is_character_end(text, found.end, result.start + result.phrase.size)
+
+  // Each window is cut between characters, and one more wouldn't fit.
+  claim is_fullest_end(text[..result.start], result.before, width)
+  claim is_fullest_start(text[result.start + result.phrase.size..], result.after, width)
 
   // A match can begin or end inside a character, as q does in q̃. It's shown with all of it.
   start = unicode.grapheme_start(text, found.start)
@@ -35,6 +69,7 @@ pub fn around(text: Str, found: Span, width: Width) -> Excerpt {
 fn character_end(text: Str, offset: Size) -> Size {
   require offset <= text.size
   claim offset <= result <= text.size
+  claim is_character_end(text, offset, result)
 
   var end = unicode.grapheme_start(text, offset)
   while end < offset { end += unicode.first_graphemes(text[end..], 1).size }
@@ -43,6 +78,8 @@ fn character_end(text: Str, offset: Size) -> Size {
 
 // Returns as much of the start of `text` as fits in `width`.
 fn first_columns(text: Str, width: Width) -> Str {
+  claim is_fullest_start(text, result, width)
+
   size =
     largest_that_fits(text.size, width, size => unicode.display_width(head(text, size)) <= width)
   head(text, size)
@@ -50,6 +87,8 @@ fn first_columns(text: Str, width: Width) -> Str {
 
 // Returns as much of the end of `text` as fits in `width`.
 fn last_columns(text: Str, width: Width) -> Str {
+  claim is_fullest_end(text, result, width)
+
   size =
     largest_that_fits(text.size, width, size => unicode.display_width(tail(text, size)) <= width)
   tail(text, size)
@@ -65,6 +104,8 @@ fn largest_that_fits(limit: Size, guess: Width, fits: fn(Int) -> Bool) -> Size {
   var fitting = 0, too_large = limit + 1
   while too_large - fitting > 1 {
     invariant fitting == 0 or fits(fitting)
+    invariant too_large == limit + 1 or not fits(too_large)
+    invariant 0 <= fitting < too_large <= limit + 1
 
     size = min(2 * fitting + min(guess, limit) + 1, (fitting + too_large) / 2)
     if fits(size) { fitting = size } else { too_large = size }

@@ -66,3 +66,58 @@ test "a window has all the whole characters that fit" (
   right = nearest(after, width).join("")
   expect cut(text, "x", width) == "{left}[x]{right}"
 }
+
+// Code points that join their neighbors in some orders and not in others.
+table Piece      | text: Str {
+  letter         | "a"
+  digit          | "1"
+  mark           | "\u{303}"
+  joiner         | "\u{200d}"
+  person         | "👩"
+  skin_tone      | "\u{1f3fd}"
+  heart          | "❤"
+  as_emoji       | "\u{fe0f}"
+  keycap         | "\u{20e3}"
+  half_flag      | "\u{1f1eb}"
+  invisible      | "\u{200b}"
+  prefix         | "\u{600}"
+  consonant      | "क"
+  virama         | "\u{94d}"
+  vowel_sign     | "\u{93e}"
+  hangul_initial | "\u{1100}"
+  hangul_vowel   | "\u{1161}"
+}
+
+type Picks = List<u8> where it.size <= 40
+
+// The claims take it on trust that `grapheme_start` finds the same characters as reading from the
+// start does, and that a longer window is never narrower.
+test "an excerpt is what reading one character at a time would give" (
+  drawn: [Piece; 4],
+  picks: Picks,
+  width: SmallWidth,
+) {
+  pieces = picks.map(pick => drawn[pick % 4].text)
+  text = pieces.join("")
+  var cuts: List<Int> = [0], start = 0
+  for character in unicode.graphemes(text) { cuts.push(cuts[cuts.size - 1] + character.size) }
+
+  for piece in pieces {
+    found = Span { start, end: start + piece.size }
+    start = found.end
+
+    var first = cuts.count(at => at <= found.start) - 1, last = cuts.count(at => at < found.end)
+    (open, close) = (cuts[first], cuts[last])
+    while first > 0 and unicode.display_width(text[cuts[first - 1]..open]) <= width { first -= 1 }
+    while cuts.get(last + 1) is some(at) and unicode.display_width(text[close..at]) <= width {
+      last += 1
+    }
+
+    expect around(text, found, width) == Excerpt {
+      before: text[cuts[first]..open],
+      phrase: text[open..close],
+      after: text[close..cuts[last]],
+      start: open,
+    }
+  }
+}
