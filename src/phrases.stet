@@ -2,8 +2,7 @@
 import unicode
 import extra/multi_search
 import ./document
-
-pub type Case = matters | ignored
+import ./search_key { Case, SearchKey }
 
 // A phrase in a Document's form, with single spaces between its words.
 pub type Phrase = Text where it.size > 0
@@ -49,37 +48,4 @@ pub fn Finder.each_occurrence(self, text: Str, found: fn(Int, Span)) {
     start = end - @searcher.needle_size(index)
     found(index, Span { start: key.original_offset(start), end: key.original_offset(end) })
   })
-}
-
-// A text without the differences that a search ignores. Each run of white space is one space, and
-// letters are folded if case is ignored. Both can change the size in bytes, so `anchors` records
-// each place where the key and the original drift further apart.
-type SearchKey { text: Text, anchors: List<Anchor> }
-type Anchor { in_key: Int, in_original: Int }
-
-fn SearchKey.new(original: Str, case: Case) -> SearchKey {
-  var text = "", anchors = List<Anchor>(), in_original = 0, follows_space = false
-  for char in original.chars {
-    size_before = text.size
-    if not char.is_space() {
-      text.push_char(if case is :ignored { unicode.fold_char(char) } else { char })
-    } else if not follows_space {
-      text.push(' ')
-    }
-
-    follows_space = char.is_space()
-    in_original += char.utf8_size()
-    if text.size - size_before != char.utf8_size() {
-      anchors.push(Anchor { in_key: text.size, in_original })
-    }
-  }
-
-  SearchKey { text, anchors }
-}
-
-// Converts an offset between two characters of the key to the same place in the original.
-fn SearchKey.original_offset(self, in_key: Int) -> Int {
-  passed = @anchors.partition_point(anchor => anchor.in_key <= in_key)
-  anchor = @anchors[..passed].last() else return in_key
-  anchor.in_original + (in_key - anchor.in_key)
 }
