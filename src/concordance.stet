@@ -17,9 +17,9 @@ pub fn Concordance.new(take finder: Finder) -> Concordance {
 
 pub fn Concordance.add(edit self, take added: Document) {
   document_index = @documents.size
-  @finder.each_occurrence(added.text, (phrase_index, span) => {
-    @groups[phrase_index].push(Occurrence { document_index, span })
-  })
+  for found in @finder.occurrences(added.text) {
+    @groups[found.index].push(Occurrence { document_index, span: found.span })
+  }
 
   @documents.push(added)
 }

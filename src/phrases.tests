@@ -4,12 +4,10 @@ fn finder_of(typed: [Str], case: Case) -> Finder {
 
 // Returns each occurrence as "INDEX@START:TEXT".
 fn found_in(text: Str, typed: [Str], case: Case = :matters) -> List<Text> {
-  var found = List<Text>()
-  finder_of(typed, case).each_occurrence(text, (index, span) => {
-    found.push("{index}@{span.start}:{text[span.start..span.end]}")
-  })
-
-  found.sorted()
+  all = finder_of(typed, case).occurrences(text)
+  all
+    .map(found => "{found.index}@{found.span.start}:{text[found.span.start..found.span.end]}")
+    .sorted()
 }
 
 expect parse("  good \t\n faith\u{a0}") == "good faith"
@@ -46,4 +44,37 @@ test "a phrase that's given twice is kept once" {
   typed = ["Good faith", "good  faith", "good faith"]
   expect finder_of(typed, :matters).phrases == ["Good faith", "good faith"]
   expect finder_of(typed, :ignored).phrases == ["Good faith"]
+}
+
+// Spells a number in binary, without its leading 1, so 2 to 255 give every word of up to 7 letters.
+fn word(number: Int) -> Text {
+  number.to_radix(2, 1)[1..].replace("0", "a").replace("1", "é")
+}
+
+// That the search misses nothing is the one part that's neither proved nor checked as it runs.
+fn expect_all_found(words: [Text], text: Str) {
+  finder = finder_of(words.map(each_word => each_word[..]), :matters)
+  all = finder.occurrences(text)
+  for index, phrase in finder.phrases {
+    var starts = List<Int>()
+    for at in 0..text.size {
+      if text.bytes[at..].starts_with(phrase) { starts.push(at) }
+    }
+
+    expect all.filter(found => found.index == index).map(found => found.span.start) == starts
+  }
+}
+
+type WordNumber = Int where 2 <= it <= 255
+type WordNumbers = List<WordNumber> where it.size <= 100
+
+test "no match is missed, however the phrases nest" (numbers: WordNumbers, text: WordNumbers) {
+  expect_all_found(numbers.map(number => word(number)), text.map(number => word(number)).join(""))
+}
+
+// The searcher uses other tables for more than 64 phrases.
+test "no match is missed among many phrases" {
+  var words = List<Text>()
+  for number in 2..=255 { words.push(word(number)) }
+  expect_all_found(words.last_items(each(1, 64, 65, 254)), words.join(" "))
 }

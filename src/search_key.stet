@@ -7,7 +7,7 @@ pub type Case = matters | ignored
 
 // Each run of white space is one space, and letters are folded if case is ignored.
 pub spec fn key_of(chars: [Char], case: Case) -> [u8] {
-  claim is_utf8(result)
+  claim is_utf8(result) and (result.size == 0) == (chars.size == 0)
 
   last = chars.last() else return []
   earlier = chars[..chars.size - 1]
@@ -29,6 +29,20 @@ spec fn can_cut(chars: [Char], count: Int) -> Bool {
 }
 
 spec fn size_in_bytes(chars: [Char]) -> Int { chars.sum(char => char.utf8_size()) }
+
+// The bytes from `start` to `end` are whole characters, whose key is `wanted`.
+pub spec fn is_match(chars: [Char], start: Int, end: Int, wanted: [u8], case: Case) -> Bool {
+  opaque
+  any last in 0..=chars.size {
+    any first in 0..=last {
+      can_cut(chars, first)
+        and can_cut(chars, last)
+        and start == size_in_bytes(chars[..first])
+        and end == size_in_bytes(chars[..last])
+        and key_of(chars[first..last], case) == wanted
+    }
+  }
+}
 
 // Both folding and joining spaces can change the size in bytes, so `anchors` records each place
 // where the key and the original drift further apart.

@@ -57,3 +57,88 @@ proof fn one_more_leads_back(
     prove chars[..count] == done[..count]
   }
 }
+
+// Whatever is found in the key is a match in the original.
+pub proof fn found_is_match(key: SearchKey, wanted: [u8], at: Int) {
+  require is_utf8(wanted), wanted.size > 0, appears_at(key.text, wanted, at)
+  claim is_match(key.original, key.offset(at), key.offset(at + wanted.size), wanted, key.case)
+
+  utf8_match(key.text, wanted, at)
+  first = cut_at(key.original, at, key.case)
+  last = cut_at(key.original, at + wanted.size, key.case)
+  cuts_keep_order(key, at, at + wanted.size)
+  key_of_slice(key.original, first, last, key.case)
+  prove key_of(key.original[first..last], key.case) == wanted
+  unfold is_match(key.original, key.offset(at), key.offset(at + wanted.size), wanted, key.case)
+}
+
+// Every match in the original can be found in the key.
+pub proof fn match_is_found(key: SearchKey, wanted: [u8], start: Int, end: Int) {
+  require is_match(key.original, start, end, wanted, key.case)
+  claim any at in 0..=key.text.size {
+    appears_at(key.text, wanted, at)
+      and key.offset(at) == start
+      and key.offset(at + wanted.size) == end
+  }
+
+  unfold is_match(key.original, start, end, wanted, key.case)
+  prove every last in 0..=key.original.size {
+    every first in 0..=last {
+      if can_cut(key.original, first) and can_cut(key.original, last) {
+        at = key_of(key.original[..first], key.case).size
+        part = key_of(key.original[first..last], key.case)
+        appears_at(key.text, part, at)
+          and key.offset(at) == size_in_bytes(key.original[..first])
+          and key.offset(at + part.size) == size_in_bytes(key.original[..last])
+      }
+    }
+  } by {
+    key_of_slice(key.original, first, last, key.case)
+  }
+}
+
+// A later place in the key is a later place in the original.
+pub proof fn cuts_keep_order(key: SearchKey, earlier: Int, later: Int) {
+  require key.text.bytes.is_boundary(earlier), key.text.bytes.is_boundary(later), earlier < later
+  claim key.offset(earlier) < key.offset(later)
+  claim cut_at(key.original, earlier, key.case) < cut_at(key.original, later, key.case)
+
+  first = cut_at(key.original, earlier, key.case)
+  last = cut_at(key.original, later, key.case)
+  if last <= first { key_of_slice(key.original, last, first, key.case) }
+  prove first < last
+  prove key.original[..last] == key.original[..first] + key.original[first..last]
+  prove size_in_bytes(key.original[first..last]) > 0
+}
+
+// The cut in `chars` that's at this offset in their key.
+spec fn cut_at(chars: [Char], in_key: Int, case: Case) -> Int {
+  claim 0 <= result <= chars.size
+  claim if key_of(chars, case).is_boundary(in_key) {
+    can_cut(chars, result) and key_of(chars[..result], case).size == in_key
+  }
+
+  if chars.size == 0 or in_key >= key_of(chars, case).size { return chars.size }
+  cut_at(chars[..chars.size - 1], in_key, case)
+}
+
+proof fn key_of_slice(chars: [Char], first: Int, last: Int, case: Case) {
+  require can_cut(chars, first), can_cut(chars, last), first <= last
+  claim key_of(chars[..last], case).size
+    == key_of(chars[..first], case).size + key_of(chars[first..last], case).size
+  claim appears_at(
+    key_of(chars, case),
+    key_of(chars[first..last], case),
+    key_of(chars[..first], case).size,
+  )
+
+  key_splits_at_cut(chars, last, case)
+  key_splits_at_cut(chars[..last], first, case)
+}
+
+proof fn key_splits_at_cut(chars: [Char], count: Int, case: Case) {
+  require can_cut(chars, count)
+  claim key_of(chars, case) == key_of(chars[..count], case) + key_of(chars[count..], case)
+
+  if count < chars.size { key_splits_at_cut(chars[..chars.size - 1], count, case) }
+}
