@@ -1,8 +1,11 @@
 // Gathers the occurrences in a set of documents, and lays them out under their phrases.
 import unicode
+import ./display
 import ./document { Document }
 import ./excerpts { Excerpt, Width }
 import ./phrases { Finder, Found, Span }
+
+part proofs/concordance
 
 // `groups` has one list for each of the finder's phrases.
 pub type Concordance {
@@ -81,49 +84,124 @@ pub fn Concordance.add(edit self, take added: Document) {
   @documents.push(added)
 }
 
-// Picks out the occurrences of one phrase.
-spec fn listed_under(index: Int, all: [Found], document_index: Size) -> [Occurrence] {
-  claim every occurrence in result {
-    occurrence.document_index == document_index
-      and any found in all { found.index == index and found.span == occurrence.span }
-  }
+// The number of lines that the first `count` groups take, with a blank line after each.
+spec fn lines_before(groups: [[Occurrence]], count: Int) -> Int {
+  require 0 <= count <= groups.size
 
-  claim every found in all {
-    found.index != index or result.has(Occurrence { document_index, span: found.span })
-  }
+  groups[..count].sum(group => group.size + 2)
+}
 
-  claim if phrases.is_in_order(all) { is_in_order(result) }
-
-  last = all.last() else return []
-  earlier = listed_under(index, all[..all.size - 1], document_index)
-  if last.index == index {
-    earlier + [Occurrence { document_index, span: last.span }]
-  } else {
-    earlier
+// Each group has a heading, and then a row for each occurrence. `number` counts from 0.
+spec fn Concordance.is_line(self, number: Int, line: [u8], width: Width) -> Bool {
+  any index, group in @groups {
+    at = number - lines_before(@groups, index)
+    at == -1 and line == ""
+      or at == 0 and line == @heading(index)
+      or 0 < at <= group.size and @shows(line, group[at - 1], width)
   }
+}
+
+// The line begins with the occurrence's file and line number, and ends with its excerpt.
+spec fn Concordance.shows(self, line: [u8], occurrence: Occurrence, width: Width) -> Bool {
+  opaque
+  source = @documents.get(occurrence.document_index) else return false
+  number = source.line_at(occurrence.span.start)
+  excerpt = excerpts.around(source.text, occurrence.span, width)
+  source.is_on_line(occurrence.span.start, number)
+    and is_spaced(
+      line,
+      "  {source.name}:{number}  ",
+      "{excerpt.before}[{excerpt.phrase}]{excerpt.after}",
+    )
+}
+
+// `line` is `left`, then any number of spaces, and then `right`.
+spec fn is_spaced(line: [u8], left: [u8], right: [u8]) -> Bool {
+  line == left + repeated_byte(' ', max(line.size - left.size - right.size, 0)) + right
 }
 
 // Passes each line of the output to `write`, without a line ending.
 pub fn Concordance.each_line<E>(self, width: Width, write: fn(Str) fails E) {
+  claim before emit(line, _) { @is_line(emit.calls.size, line, width) }
+  claim if succeeds {
+    emit.calls.size == max(lines_before(@groups, @groups.size) - 1, 0)
+  }
+
+  claim before emit(line, _) { display.is_safe(line) }
+
   for index, group in @groups {
-    if index > 0 { write("") }
-    write("{@finder.phrases[index]} ({group.size.with_noun("occurrence", "occurrences")})")
+    invariant emit.calls.size == max(lines_before(@groups, index) - 1, 0)
+
+    if index > 0 { emit("", write) }
+    emit(@heading(index), write)
 
     // The padding makes every phrase in the group start in the same column.
     place_columns = @widest_place(group)
     before_columns = @widest_before(group, width)
-    for occurrence in group {
-      place = unicode.pad_end(@place(occurrence), place_columns)
-      excerpt = @excerpt(occurrence, width)
-      before = unicode.pad_start(excerpt.before, before_columns)
-      write("  {place}  {before}[{excerpt.phrase}]{excerpt.after}")
+    for at, occurrence in group {
+      invariant emit.calls.size == lines_before(@groups, index) + 1 + at
+
+      emit(@row(occurrence, width, place_columns, before_columns), write)
     }
   }
 }
 
+// A claim can't name the calls of `write`, so every line goes through here.
+fn emit<E>(line: Str, write: fn(Str) fails E) { write(line) }
+
+fn Concordance.heading(self, index: Int) -> Text {
+  claim result.starts_with(
+    display.one_line(@finder.phrases[index]) + " (" + decimal_with_commas(@groups[index].size) + " "
+  )
+  claim display.is_safe(result)
+
+  phrase = display.one_line(@finder.phrases[index])
+  count = @groups[index].size.with_noun("occurrence", "occurrences")
+  proof {
+    display.ascii_is_safe(" ({count})")
+    display.joined_is_safe(phrase, " ({count})")
+  }
+
+  "{phrase} ({count})"
+}
+
+fn Concordance.row(
+  self,
+  occurrence: Occurrence,
+  width: Width,
+  place_columns: Int,
+  before_columns: Int,
+) -> Text {
+  claim @shows(result, occurrence, width)
+  claim display.is_safe(result)
+
+  place = @place(occurrence)
+  excerpt = @excerpt(occurrence, width)
+  gap = " ".repeat(
+    place_columns
+      - unicode.display_width(place)
+      + before_columns
+      - unicode.display_width(excerpt.before)
+  )
+  proof {
+    display.ascii_is_safe(gap)
+    row_is_safe(place, gap, excerpt.before, excerpt.phrase, excerpt.after)
+  }
+
+  "  {place}  {gap}{excerpt.before}[{excerpt.phrase}]{excerpt.after}"
+}
+
 fn Concordance.place(self, occurrence: Occurrence) -> Text {
+  claim display.is_safe(result)
+
   source = @documents[occurrence.document_index]
-  "{source.name}:{source.line_at(occurrence.span.start)}"
+  number = source.line_at(occurrence.span.start)
+  proof {
+    display.ascii_is_safe(":{number}")
+    display.joined_is_safe(source.name, ":{number}")
+  }
+
+  "{source.name}:{number}"
 }
 
 fn Concordance.excerpt(self, occurrence: Occurrence, width: Width) -> Excerpt {

@@ -1,4 +1,5 @@
 // Makes other people's text fit to show on one line of a terminal.
+part proofs/display
 
 // The code points that can move a terminal's cursor, give it a command or reorder a line.
 spec fn can_garble(code: Int) -> Bool {
@@ -10,6 +11,7 @@ spec fn can_garble(code: Int) -> Bool {
 }
 
 pub spec fn is_safe(text: [u8]) -> Bool {
+  opaque
   is_utf8(text) and every code in utf8_chars(text) { not can_garble(code) }
 }
 

@@ -1,6 +1,7 @@
 // Cuts an occurrence and its context out of a text. A character here is what a reader sees as one
 // (a grapheme), so a letter is never parted from its accents, let alone cut in the middle.
 import unicode
+import ./display
 import ./phrases { Span }
 
 // A number of columns on the screen.
@@ -54,15 +55,25 @@ pub fn around(text: Str, found: Span, width: Width) -> Excerpt {
   claim is_fullest_end(text[..result.start], result.before, width)
   claim is_fullest_start(text[result.start + result.phrase.size..], result.after, width)
 
+  // It's as safe to show as the text is.
+  claim if display.is_safe(text) {
+    display.is_safe(result.before)
+      and display.is_safe(result.phrase)
+      and display.is_safe(result.after)
+  }
+
   // A match can begin or end inside a character, as q does in q̃. It's shown with all of it.
   start = unicode.grapheme_start(text, found.start)
   end = character_end(text, found.end)
-  Excerpt {
-    before: last_columns(text[..start], width),
-    phrase: text[start..end],
-    after: first_columns(text[end..], width),
-    start,
+  before = last_columns(text[..start], width)
+  after = first_columns(text[end..], width)
+  proof if display.is_safe(text) {
+    display.part_is_safe(text, start - before.size, start)
+    display.part_is_safe(text, start, end)
+    display.part_is_safe(text, end, end + after.size)
   }
+
+  Excerpt { before, phrase: text[start..end], after, start }
 }
 
 // Returns the first offset from `offset` on that isn't inside a character.
