@@ -27,6 +27,15 @@ Options is cli.Cli {
 }
 
 fn main() -> u8 {
+  // What's shown is the concordance that all the files on the command line were added to.
+  claim before output.show(shown, width) {
+    any cli.read<Options>(_, _, _, _, _) returned given {
+      width == given.width and any add_files(filled, files) returned true {
+        identical(files, given.files) and identical(filled, shown)
+      }
+    }
+  }
+
   options = cli.read<Options>("concordance") catch e { return cli.report(e) }
   finder = make_finder(options) catch e {
     return match e {
@@ -63,8 +72,25 @@ fn phrase_argument(typed: Str) -> Phrase {
 
 // Reports each file that can't be read, and returns false if there was one.
 fn add_files(edit gathered: Concordance, files: [cli.File]) -> Bool {
+  claim result == add_file never failed
+  claim if result {
+    gathered.documents.size == old gathered.documents.size + io.read_text.calls.size
+  }
+
+  // Each file is tried once, in order.
+  claim add_file.calls.size == files.size
+  claim before add_file(_, _, file) {
+    add_file.calls.size < files.size and identical(file, files[add_file.calls.size])
+  }
+
+  claim before add_file(_, earlier, _) { add_file called or earlier.is_empty() }
+
   var seen = Set<(Int, Int)>(), has_all = true
   for file in files {
+    invariant if has_all {
+      gathered.documents.size == old gathered.documents.size + io.read_text.calls.size
+    }
+
     add_file(edit gathered, edit seen, file) catch e {
       Log.line("concordance: {e}")
       has_all = false
@@ -76,6 +102,24 @@ fn add_files(edit gathered: Concordance, files: [cli.File]) -> Bool {
 
 // Skips a file that's already in `seen`, under any name, so that nothing is counted twice.
 fn add_file(edit gathered: Concordance, edit seen: Set<(Int, Int)>, file: cli.File) {
+  // The file is read unless it was seen, and no other file is marked as seen.
+  claim if succeeds {
+    any io.stat(path) returned some(stat) {
+      identity = (stat.device, stat.inode)
+      path == file.path()
+        and ((old seen).has(identity) or io.read_text returned _)
+        and every other in seen { other == identity or (old seen).has(other) }
+    }
+  }
+
+  // What's read is added under the file's name, and nothing else changes.
+  claim every io.read_text(path, _) returned contents {
+    path == file.path()
+      and identical(gathered.documents, old gathered.documents + [Document(file.text(), contents)])
+  }
+
+  claim io.read_text returned _ or identical(gathered, old gathered)
+
   stat = io.stat(file.path()) else fail io.error(file.path(), :missing)
   if seen.has((stat.device, stat.inode)) { return }
 

@@ -81,6 +81,40 @@ test "every file that can't be read is named, and nothing is printed" with scena
   })
 }
 
+test "a folder, or a file that she may not read, stops the concordance too" with scenarios {
+  with_letters(() => {
+    write_file("box/cy.txt", "good")
+    scenarios.main_host().edit_disk((edit disk) => disk.denied = ["ben.txt"])
+    expect run_command("-p good box ben.txt ann.txt") == CommandResult {
+      exit_code: 1,
+      stderr: "concordance: \"box\": it's a folder\n"
+        + "concordance: \"ben.txt\": access is denied\n",
+    }
+  })
+}
+
+test "a copy of a file is another file" with scenarios {
+  with_letters(() => {
+    for name in ["a", "box/a"] { write_file(name, "x") }
+    expect run_command("-p x a box/a")
+      == printed(["x (2 occurrences)", "  a:1      [x]", "  box/a:1  [x]"])
+  })
+}
+
+test "a file's name can't garble the terminal, in a row or in a message" with scenarios {
+  with_letters(() => {
+    name = "a\u{1b}[2J\n\u{202e}"
+    expect run_command("-p x '{name}'") == CommandResult {
+      exit_code: 1,
+      stderr: `concordance: "a\x1b[2J\x0a\xe2\x80\xae": no such file or folder` + "\n",
+    }
+
+    write_file(name, "x")
+    expect run_command("-p x '{name}'")
+      == printed(["x (1 occurrence)", "  a\u{fffd}[2J \u{fffd}:1  [x]"])
+  })
+}
+
 table Mistake | arguments: Str       | message: Str {
   no_phrase   | "ann.txt"            | "give at least one phrase"
   no_file     | "-p good"            | "too few arguments"
