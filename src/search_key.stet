@@ -44,6 +44,43 @@ pub spec fn is_match(chars: [Char], start: Int, end: Int, wanted: [u8], case: Ca
   }
 }
 
+// These two check `is_match` against the text's own bytes. A match is a piece of the text that has
+// the key, and a piece that neither begins nor ends with white space is a match for its own key.
+pub proof fn match_is_piece(text: Str, start: Int, end: Int, wanted: [u8], case: Case) {
+  require is_match(text.chars.remaining(), start, end, wanted, case)
+  claim text.slice(start, end) is some(piece) and key_of(piece.chars.remaining(), case) == wanted
+
+  chars = text.chars.remaining()
+  unfold is_match(chars, start, end, wanted, case)
+  prove every last in 0..=chars.size {
+    every first in 0..=last {
+      text.slice(size_in_bytes(chars[..first]), size_in_bytes(chars[..last])) is some(piece)
+        and piece.chars.remaining() == chars[first..last]
+    }
+  } by {
+    slice_by_chars(text, first, last)
+  }
+}
+
+pub proof fn piece_is_match(text: Str, start: Size, end: Size, case: Case) {
+  require start < end, text.is_boundary(start), text.is_boundary(end)
+
+  spec chars = text[start..end].chars.remaining()
+
+  require chars.size > 0 and not chars[0].is_space() and not ends_in_space(chars)
+
+  claim is_match(text.chars.remaining(), start, end, key_of(chars, case), case)
+
+  cut_by_bytes(text, end)
+  cut_by_bytes(text[..end], start)
+  all = text.chars.remaining()
+  first = text[..start].chars.remaining().size
+  last = first + chars.size
+  prove all[first..last] == chars and can_cut(all, first) and can_cut(all, last)
+  prove size_in_bytes(all[..first]) == start and size_in_bytes(all[..last]) == end
+  unfold is_match(all, start, end, key_of(chars, case), case)
+}
+
 // Both folding and joining spaces can change the size in bytes, so `anchors` records each place
 // where the key and the original drift further apart.
 pub type SearchKey {
