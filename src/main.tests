@@ -168,6 +168,16 @@ test "lines that wrap count toward the length" with scenarios {
   })
 }
 
+test "a wide character that won't fit at the end of a row starts the next" with scenarios {
+  with_letters(() => {
+    // Each of the 9 lines has 160 columns, but a 善 falls on the 80th, so it takes 3 rows.
+    write_file("a", "{"善".repeat(37)}-x{"-".repeat(75)}\n".repeat(9))
+    Exec.register("sh", Script { steps: [:read_to_end] })
+    expect run_on_terminal("-p x -w 75 a") == CommandResult {}
+    expect Exec.calls.size == 1
+  })
+}
+
 test "quitting the pager early is fine, but a pager that fails is reported" with scenarios {
   code = each(0, 127)
   with_letters(() => {

@@ -44,15 +44,33 @@ type ScreenFull {}
 
 // Counts the rows that long lines wrap onto, and leaves one for the shell's prompt.
 fn fits(gathered: Concordance, width: Width, columns: Int, rows: Int) -> Bool {
-  require columns > 0
-
   var used = 0
   gathered.each_line(width, line => {
-    used += max(unicode.display_width(line).ceil_div(columns), 1)
+    used += rows_taken(line, columns)
     if used >= rows { fail ScreenFull {} }
   }) catch ScreenFull(_) {
     return false
   }
 
   true
+}
+
+// A wide character that won't fit at the end of a row goes whole onto the next.
+fn rows_taken(line: Str, columns: Int) -> Int {
+  var rows = 1, filled = 0
+  for character in unicode.graphemes(line) {
+    width = unicode.display_width(character)
+    if filled + width > columns { (rows, filled) = (rows + 1, 0) }
+    filled += width
+  }
+
+  rows
+}
+
+test rows_taken {
+  "", 3       => 1
+  "abc", 3    => 1
+  "abcd", 3   => 2
+  "a善a善", 3 => 2
+  "善善善", 3 => 3
 }

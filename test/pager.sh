@@ -7,10 +7,10 @@ if ! script -qec true /dev/null < /dev/null > /dev/null 2>&1; then
   exit 0
 fi
 
-# Runs the program on a terminal of 24 rows. The "pager" saves what it's given.
+# Runs the program on a terminal of 24 rows, or of the size in $2. The "pager" saves its input.
 on_terminal() {
-  TERM=xterm PAGER='cat > paged' script -qec "stty rows 24 cols 80; \"\$PROGRAM\" $1" /dev/null \
-    < /dev/null | tr -d '\r' > screen
+  TERM=xterm PAGER='cat > paged' script -qec "stty ${2:-rows 24 cols 80}; \"\$PROGRAM\" $1" \
+    /dev/null < /dev/null | tr -d '\r' > screen
 }
 
 echo 'in good faith' > short.txt
@@ -21,4 +21,9 @@ test ! -e paged
 awk 'BEGIN { for (i = 0; i < 5000; i++) print "in good faith" }' > long.txt
 on_terminal '-p good long.txt'
 "$PROGRAM" -p good long.txt | diff - paged
+test ! -s screen
+
+# A terminal that doesn't know its size gets the pager, however short the output.
+on_terminal '-p good short.txt' 'rows 0 cols 0'
+"$PROGRAM" -p good short.txt | diff - paged
 test ! -s screen
