@@ -157,10 +157,7 @@ fn Concordance.heading(self, index: Int) -> Text {
 
   phrase = display.one_line(@finder.phrases[index])
   count = @groups[index].size.with_noun("occurrence", "occurrences")
-  proof {
-    display.ascii_is_safe(" ({count})")
-    display.joined_is_safe(phrase, " ({count})")
-  }
+  proof { display.ascii_is_safe(" ({count})") }
 
   "{phrase} ({count})"
 }
@@ -196,10 +193,7 @@ fn Concordance.place(self, occurrence: Occurrence) -> Text {
 
   source = @documents[occurrence.document_index]
   number = source.line_at(occurrence.span.start)
-  proof {
-    display.ascii_is_safe(":{number}")
-    display.joined_is_safe(source.name, ":{number}")
-  }
+  proof { display.ascii_is_safe(":{number}") }
 
   "{source.name}:{number}"
 }

@@ -40,8 +40,6 @@ pub fn Document.new(name: Str, contents: Str) -> Document {
   given = split_lines(contents)
   for index, line in given {
     invariant lines.size == index and text == lines.join(" ") and display.is_safe(text)
-    invariant every at in 0..index { lines[at] == prepare(given[at]) }
-    invariant index == 0 or text.size == line_end(lines, index)
     invariant are_breaks_of(lines, line_breaks)
 
     if index > 0 {

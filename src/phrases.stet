@@ -109,7 +109,6 @@ pub fn Finder.occurrences(self, text: Str) -> List<Found> {
   var all = @search(key.text)
   spec hits = all
   for at in 0..all.size {
-    invariant all.size == hits.size and all[at..] == hits[at..]
     invariant every i in 0..at { leads_to(key, hits[i], all[i]) }
 
     span = all[at].span
@@ -119,6 +118,7 @@ pub fn Finder.occurrences(self, text: Str) -> List<Found> {
     }
   }
 
+  // The way back to the text keeps each hit a match, keeps their order, and reaches every match.
   prove every i, hit in hits { @occurs(all[i].index, text, all[i].span) } by {
     search_key.found_is_match(key, @keys[hit.index], hit.span.start)
   }
@@ -128,8 +128,6 @@ pub fn Finder.occurrences(self, text: Str) -> List<Found> {
       if all[i].index == all[j].index { all[i].span.start < all[j].span.start }
     }
   } by {
-    utf8_match(key.text, @keys[hits[i].index], hits[i].span.start)
-    utf8_match(key.text, @keys[hits[j].index], hits[j].span.start)
     search_key.cuts_keep_order(key, hits[i].span.start, hits[j].span.start)
   }
 

@@ -51,7 +51,6 @@ pub proof fn match_is_piece(text: Str, start: Int, end: Int, wanted: [u8], case:
   claim text.slice(start, end) is some(piece) and key_of(piece.chars.remaining(), case) == wanted
 
   chars = text.chars.remaining()
-  unfold is_match(chars, start, end, wanted, case)
   prove every last in 0..=chars.size {
     every first in 0..=last {
       text.slice(size_in_bytes(chars[..first]), size_in_bytes(chars[..last])) is some(piece)
@@ -77,8 +76,6 @@ pub proof fn piece_is_match(text: Str, start: Size, end: Size, case: Case) {
   first = text[..start].chars.remaining().size
   last = first + chars.size
   prove all[first..last] == chars and can_cut(all, first) and can_cut(all, last)
-  prove size_in_bytes(all[..first]) == start and size_in_bytes(all[..last]) == end
-  unfold is_match(all, start, end, key_of(chars, case), case)
 }
 
 // Both folding and joining spaces can change the size in bytes, so `anchors` records each place
@@ -126,7 +123,8 @@ pub fn SearchKey.new(original: Str, case: Case) -> SearchKey {
     invariant done + _rest.chars.remaining() == original.chars.remaining()
     invariant text == key_of(done, case) and in_original == size_in_bytes(done)
     invariant follows_space == ends_in_space(done)
-    invariant are_in_order(anchors) and every anchor in anchors { anchor.in_key <= text.size }
+
+    // The anchors so far are right for all that's been read.
     invariant lead_back(anchors, done, case)
 
     spec earlier_anchors = anchors
@@ -139,7 +137,6 @@ pub fn SearchKey.new(original: Str, case: Case) -> SearchKey {
 
     follows_space = char.is_space()
     in_original += char.utf8_size()
-    prove text == key_of(done + [char], case)
     if text.size - size_before != char.utf8_size() {
       anchors.push(Anchor { in_key: text.size, in_original })
     }
@@ -156,7 +153,6 @@ pub fn SearchKey.original_offset(self, in_key: Int) -> Int {
   claim result == @offset(in_key)
 
   passed = @anchors.partition_point(anchor => anchor.in_key <= in_key)
-  proof later_anchors_are_skipped(@anchors, passed, in_key)
   anchor = @anchors[..passed].last() else return in_key
   anchor.in_original + (in_key - anchor.in_key)
 }

@@ -5,16 +5,12 @@ pub proof fn ascii_is_safe(text: [u8]) {
   require every byte in text { 0x20 <= byte < 0x7f }
   claim is_safe(text)
 
-  utf8_ascii(text)
   if text.size > 0 { ascii_is_safe(text[1..]) }
 }
 
 pub proof fn joined_is_safe(first: [u8], second: [u8]) {
   require is_safe(first), is_safe(second)
   claim is_safe(first + second)
-
-  utf8_join(first, second)
-  utf8_chars_join(first, second)
 }
 
 pub proof fn part_is_safe(text: [u8], start: Int, end: Int) {

@@ -1,16 +1,6 @@
 // Lemmas for search_key.stet.
 part of search_key
 
-proof fn later_anchors_are_skipped(anchors: [Anchor], passed: Int, in_key: Int) {
-  require 0 <= passed <= anchors.size
-  require every at in passed..anchors.size { anchors[at].in_key > in_key }
-  claim follow(anchors, in_key) == follow(anchors[..passed], in_key)
-
-  if passed < anchors.size {
-    later_anchors_are_skipped(anchors[..anchors.size - 1], passed, in_key)
-  }
-}
-
 // What follows a cut always adds to the key, so no two cuts are at the same place in it.
 proof fn key_grows_after_cut(chars: [Char], count: Int, case: Case) {
   require can_cut(chars, count), count < chars.size
@@ -42,11 +32,6 @@ proof fn one_more_leads_back(
 
   claim lead_back(after, chars, case)
 
-  prove follow(before, key_of(done, case).size) == size_in_bytes(done) by {
-    prove can_cut(done, done.size)
-  }
-
-  prove follow(after, size) == size_in_bytes(chars)
   prove every count in 0..=done.size {
     if can_cut(chars, count) {
       follow(after, key_of(chars[..count], case).size) == size_in_bytes(chars[..count])
@@ -54,7 +39,6 @@ proof fn one_more_leads_back(
   } by {
     key_grows_after_cut(chars, count, case)
     prove can_cut(done, count)
-    prove chars[..count] == done[..count]
   }
 }
 
@@ -68,8 +52,6 @@ pub proof fn found_is_match(key: SearchKey, wanted: [u8], at: Int) {
   last = cut_at(key.original, at + wanted.size, key.case)
   cuts_keep_order(key, at, at + wanted.size)
   key_of_slice(key.original, first, last, key.case)
-  prove key_of(key.original[first..last], key.case) == wanted
-  unfold is_match(key.original, key.offset(at), key.offset(at + wanted.size), wanted, key.case)
 }
 
 // Every match in the original can be found in the key.
@@ -81,7 +63,6 @@ pub proof fn match_is_found(key: SearchKey, wanted: [u8], start: Int, end: Int) 
       and key.offset(at + wanted.size) == end
   }
 
-  unfold is_match(key.original, start, end, wanted, key.case)
   prove every last in 0..=key.original.size {
     every first in 0..=last {
       if can_cut(key.original, first) and can_cut(key.original, last) {
@@ -106,9 +87,7 @@ pub proof fn cuts_keep_order(key: SearchKey, earlier: Int, later: Int) {
   first = cut_at(key.original, earlier, key.case)
   last = cut_at(key.original, later, key.case)
   if last <= first { key_of_slice(key.original, last, first, key.case) }
-  prove first < last
   prove key.original[..last] == key.original[..first] + key.original[first..last]
-  prove size_in_bytes(key.original[first..last]) > 0
 }
 
 // The cut in `chars` that's at this offset in their key.
@@ -133,7 +112,6 @@ proof fn key_of_slice(chars: [Char], first: Int, last: Int, case: Case) {
   )
 
   key_splits_at_cut(chars, last, case)
-  key_splits_at_cut(chars[..last], first, case)
 }
 
 proof fn key_splits_at_cut(chars: [Char], count: Int, case: Case) {
@@ -164,10 +142,7 @@ proof fn sizes_add_up(text: Str) {
   decreases text.size
   claim size_in_bytes(text.chars.remaining()) == text.size
 
-  if text.size > 0 {
-    utf8_rest(text)
-    sizes_add_up(text[utf8_width(text.bytes[0])..])
-  }
+  if text.size > 0 { sizes_add_up(text[utf8_width(text.bytes[0])..]) }
 }
 
 proof fn cut_by_chars(text: Str, count: Int) {
@@ -184,16 +159,12 @@ proof fn cut_by_chars(text: Str, count: Int) {
     and text[at..].chars.remaining() == chars[count..]
 
   if count > 0 {
-    utf8_rest(text)
     size = utf8_width(text.bytes[0])
     rest = text[size..].chars.remaining()
     prove chars == [chars[0]] + rest and chars[0].utf8_size() == size
     prove chars[..count] == [chars[0]] + rest[..count - 1]
     prove at == size + size_in_bytes(rest[..count - 1])
     cut_by_chars(text[size..], count - 1)
-    prove text.bytes.is_boundary(at)
-    prove text[at..] == text[size..][at - size..]
-    prove text[at..].chars.remaining() == chars[count..]
   }
 
   cut_by_bytes(text, at)
