@@ -16,6 +16,24 @@ x (3 occurrences)
   /dev/fd/0:1  [x] in another
 END
 
+# A disk gives a replaced file's inode to the next new file. A rename does that on any disk, while
+# the pipe holds the program between the two letters.
+echo 'x from Ann' > ann
+echo 'x from Ben' > ben
+mkfifo pause
+"$PROGRAM" -p x ann pause ben > out &
+{
+  mv ann ben
+  echo 'x from Ann' > ann
+  echo 'x from Ben' > ben
+} > pause
+wait $!
+diff - out <<'END'
+x (2 occurrences)
+  ann:1  [x] from Ann
+  ben:1  [x] from Ben
+END
+
 # A phrase that isn't UTF-8 could never match, so it's refused.
 status=0
 "$PROGRAM" -p "$(printf 'caf\351')" letter > out 2> errors || status=$?
