@@ -1,5 +1,7 @@
 // These tests run the real main on a simulated machine.
 import exec { Script }
+import io
+import sim
 import server/scenarios { CommandResult, run_command, write_file }
 
 fn with_letters(scene: fn()) {
@@ -98,6 +100,33 @@ test "a copy of a file is another file" with scenarios {
     for name in ["a", "box/a"] { write_file(name, "x") }
     expect run_command("-p x a box/a")
       == printed(["x (2 occurrences)", "  a:1      [x]", "  box/a:1  [x]"])
+  })
+}
+
+// Saves two files, and leaves `second` with the inode that `first` had, as a real disk may.
+fn save_both(first: Str, second: Str) {
+  scenarios.main_host().run_function(() => {
+    io.rename("./{first}", "./{second}") catch e { panic("{e}") }
+  })
+
+  for name in [first, second] { write_file(name, "x in {name}") }
+}
+
+test "every file is listed, whenever another program saves some of them" with scenarios {
+  (first, second) = (each("a", "b", "c"), each("a", "b", "c"))
+  operation = each(1..=25)
+  scenarios.run(main, autostart: false, () => {
+    for name in ["a", "b", "c"] { write_file(name, "x in {name}") }
+    (outcome, saved) = sim.pause_at_file_operation(
+      operation,
+      1m,
+      () => run_command("-p x a b c"),
+      _ => save_both(first, second),
+    )
+
+    if operation == 25 { expect saved is none }  // So no moment was left out.
+    expect outcome
+      == printed(["x (3 occurrences)", "  a:1  [x] in a", "  b:1  [x] in b", "  c:1  [x] in c"])
   })
 }
 
