@@ -18,6 +18,9 @@ data Options {
 
 type Files = List<cli.File> where it.size > 0
 
+// The files that have been tried, by the device and inode that each had at the time.
+type Seen = Map<(Int, Int), cli.File>
+
 Options is cli.Cli {
   files as "FILE",
   phrases as "-p --phrase PHRASE",
@@ -85,7 +88,7 @@ fn add_files(edit gathered: Concordance, files: [cli.File]) -> Bool {
 
   claim before add_file(_, earlier, _) { add_file called or earlier.is_empty() }
 
-  var seen = Set<(Int, Int)>(), has_all = true
+  var seen = Seen(), has_all = true
   for file in files {
     invariant if has_all {
       gathered.documents.size == old gathered.documents.size + io.read_text.calls.size
@@ -101,15 +104,16 @@ fn add_files(edit gathered: Concordance, files: [cli.File]) -> Bool {
 }
 
 // Skips a file that's already in `seen`, under any name, so that nothing is counted twice.
-fn add_file(edit gathered: Concordance, edit seen: Set<(Int, Int)>, file: cli.File) {
-  // The file is read unless it was seen, and no other file is marked as seen.
+fn add_file(edit gathered: Concordance, edit seen: Seen, file: cli.File) {
+  // The file is read unless an earlier name leads to it now, and no other file is marked as seen.
   claim if succeeds {
-    any io.stat(path) returned some(stat) {
-      identity = (stat.device, stat.inode)
-      path == file.path()
-        and ((old seen).has(identity) or io.read_text returned _)
-        and every other in seen { other == identity or (old seen).has(other) }
+    io.read_text returned _ or any io.is_same_file(first, second) returned true {
+      second == file.path() and any _, earlier in old seen { first == earlier.path() }
     }
+  }
+
+  claim every key, other in seen {
+    identical(other, file) or identical((old seen).get(key), some(other))
   }
 
   // What's read is added under the file's name, and nothing else changes.
@@ -121,8 +125,11 @@ fn add_file(edit gathered: Concordance, edit seen: Set<(Int, Int)>, file: cli.Fi
   claim io.read_text returned _ or identical(gathered, old gathered)
 
   stat = io.stat(file.path()) else fail io.error(file.path(), :missing)
-  if seen.has((stat.device, stat.inode)) { return }
+  identity = (stat.device, stat.inode)
 
-  seen.add((stat.device, stat.inode))
+  // If the earlier file has been replaced since, its inode may have gone to a different one.
+  if seen.get(identity) is some(earlier) and io.is_same_file(earlier.path(), file.path()) { return }
+
+  seen[identity] = file
   gathered.add(Document(file.text(), io.read_text(file.path())))
 }
