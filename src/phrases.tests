@@ -35,6 +35,12 @@ test "case is ignored in any alphabet, but only on request" {
   expect found_in("ΛΟΓΟΣ", ["λογος"], :ignored) == ["0@0:ΛΟΓΟΣ"]
 }
 
+test "Turkish capitals match their small letters" {
+  expect found_in("İyi niyet", ["iyi niyet"], :ignored) == ["0@0:İyi niyet"]
+  expect found_in("Işık IŞIK", ["ışık"], :ignored) == ["0@0:Işık", "0@7:IŞIK"]
+  expect found_in("İyi Işık", ["iyi", "ışık"], :matters).is_empty()
+}
+
 test "positions are right where folding changes a letter's size" {
   // The long s folds from two bytes to one, and Ⱥ from two to three.
   expect found_in("ſoſ Ⱥ Ⱥ sos", ["sos", "ⱥ ⱥ"], :ignored) == ["0@0:ſoſ", "0@12:sos", "1@6:Ⱥ Ⱥ"]
