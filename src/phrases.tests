@@ -41,6 +41,32 @@ test "Turkish capitals match their small letters" {
   expect found_in("İyi Işık", ["iyi", "ışık"], :matters).is_empty()
 }
 
+// No letter beyond this has a case.
+const last_cased_code = 0x1ffff
+
+fn letters_with_case() -> List<Char> {
+  var letters = List<Char>()
+  for code in 0..=last_cased_code {
+    char = Char.of(u32(code)) else continue
+    if unicode.is_upper(char) or unicode.is_lower(char) { letters.push(char) }
+  }
+
+  letters
+}
+
+fn expect_same_but_for_case(typed: Str, written: Str) {
+  text = document.prepare(written)
+  expect found_in(text, [typed], :ignored) == ["0@0:{text}"]
+}
+
+test "every letter matches its capital and its small form" {
+  for letter in letters_with_case() {
+    for other in [unicode.upper_char(letter), unicode.lower_char(letter)] {
+      if other != letter { expect_same_but_for_case("{letter}", "{other}") }
+    }
+  }
+}
+
 test "positions are right where folding changes a letter's size" {
   // The long s folds from two bytes to one, and Ⱥ from two to three.
   expect found_in("ſoſ Ⱥ Ⱥ sos", ["sos", "ⱥ ⱥ"], :ignored) == ["0@0:ſoſ", "0@12:sos", "1@6:Ⱥ Ⱥ"]
