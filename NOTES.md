@@ -9,6 +9,9 @@
   ends. A space in a phrase matches any run of white space, even a blank line.
 - **What is the "order of phrase"?** It's taken to be the order in which the phrases were given,
   and not alphabetical order. Within a phrase, the files are also in the order given.
+- **Is Turkish `ı` the same letter as `i`, when case is ignored?** Yes, since `I` is the capital of
+  both, and an extra row is easier to notice than a missing one. So `I`, `İ`, `i` and `ı` are all
+  alike, and "sınır" is also listed in "sinir".
 
 ## Rules that must always hold
 1. Every occurrence of every phrase is listed once, even where it overlaps another, and nothing

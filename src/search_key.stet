@@ -5,6 +5,12 @@ part proofs/search_key
 
 pub type Case = matters | ignored
 
+// Turkish pairs İ with i and I with ı, which Unicode's folding leaves out. A file doesn't say what
+// language it's in, so all four are alike.
+fn fold(char: Char) -> Char {
+  if char is 'İ' | 'ı' { 'i' } else { unicode.fold_char(char) }
+}
+
 // Each run of white space is one space, and letters are folded if case is ignored.
 pub spec fn key_of(chars: [Char], case: Case) -> [u8] {
   claim is_utf8(result) and (result.size == 0) == (chars.size == 0)
@@ -12,7 +18,7 @@ pub spec fn key_of(chars: [Char], case: Case) -> [u8] {
   last = chars.last() else return []
   earlier = chars[..chars.size - 1]
   if not last.is_space() {
-    key_of(earlier, case) + "{if case is :ignored { unicode.fold_char(last) } else { last }}"
+    key_of(earlier, case) + "{if case is :ignored { fold(last) } else { last }}"
   } else if ends_in_space(earlier) {
     key_of(earlier, case)
   } else {
@@ -130,7 +136,7 @@ pub fn SearchKey.new(original: Str, case: Case) -> SearchKey {
     spec earlier_anchors = anchors
     size_before = text.size
     if not char.is_space() {
-      text.push_char(if case is :ignored { unicode.fold_char(char) } else { char })
+      text.push_char(if case is :ignored { fold(char) } else { char })
     } else if not follows_space {
       text.push(' ')
     }
