@@ -38,6 +38,19 @@ test "case can be ignored, and the width is 30 by default" with scenarios {
   })
 }
 
+// Unicode has one code point for the small letter here, but needs two for the capital.
+test "case is ignored in a letter whose capital has a separate accent" with scenarios {
+  typed = each("\u{1e96}alīl Pasha", "H\u{331}alīl Pasha")
+  with_letters(() => {
+    write_file("a", "to H\u{331}alīl Pasha,\nor \u{1e96}alīl pasha.")
+    expect run_command("-i -w 3 -p '{typed}' a") == printed([
+      "{typed} (2 occurrences)",
+      "  a:1  to [H\u{331}alīl Pasha], o",
+      "  a:2  or [\u{1e96}alīl pasha].",
+    ])
+  })
+}
+
 test "the phrases in a list come after those on the command line" with scenarios {
   with_letters(() => {
     write_file("list", "needed\n\nDear\n")
