@@ -67,6 +67,19 @@ test "every letter matches its capital and its small form" {
   }
 }
 
+test "every accented letter matches its other case, however that's encoded" {
+  for letter in letters_with_case() {
+    parts = unicode.nfd("{letter}")
+    base = parts.char_list()[0]
+    accents = parts[base.utf8_size()..]
+    if accents.is_empty() { continue }
+
+    for other in [unicode.upper_char(base), unicode.lower_char(base)] {
+      expect_same_but_for_case("{letter}", "{other}{accents}")
+    }
+  }
+}
+
 test "positions are right where folding changes a letter's size" {
   // The long s folds from two bytes to one, and Ⱥ from two to three.
   expect found_in("ſoſ Ⱥ Ⱥ sos", ["sos", "ⱥ ⱥ"], :ignored) == ["0@0:ſoſ", "0@12:sos", "1@6:Ⱥ Ⱥ"]
