@@ -31,7 +31,7 @@
 - Files and phrases are put in Unicode's composed form (NFC), so the two encodings of `é` match
   each other. Accents and punctuation always matter.
 - Ignoring case works in every alphabet, one letter for one: `ſ` matches `s`, but `ß` doesn't match
-  `ss`.
+  `ss`. `H̱` matches `ẖ`, though Unicode has a composed form of only the small letter.
 - A character is what a reader sees as one, such as a letter with its marks. If a match begins or
   ends inside one, the brackets take in all of it. A window may end in the middle of a word.
 - White space around a phrase is ignored. A blank `--phrase` is refused, and a blank line in a list

@@ -80,6 +80,11 @@ test "every accented letter matches its other case, however that's encoded" {
   }
 }
 
+test "ignoring case doesn't ignore an accent that only one case composes with" {
+  expect found_in("h H\u{331} \u{1e96} H", ["h", "\u{1e96}"], :ignored)
+    == ["0@0:h", "0@10:H", "1@2:H\u{331}", "1@6:\u{1e96}"]
+}
+
 test "positions are right where folding changes a letter's size" {
   // The long s folds from two bytes to one, and Ⱥ from two to three.
   expect found_in("ſoſ Ⱥ Ⱥ sos", ["sos", "ⱥ ⱥ"], :ignored) == ["0@0:ſoſ", "0@12:sos", "1@6:Ⱥ Ⱥ"]

@@ -1,44 +1,15 @@
 // Lemmas for search_key.stet.
 part of search_key
 
-// What follows a cut always adds to the key, so no two cuts are at the same place in it.
-proof fn key_grows_after_cut(chars: [Char], count: Int, case: Case) {
-  require can_cut(chars, count), count < chars.size
-  claim key_of(chars[..count], case).size < key_of(chars, case).size
+spec fn all_but_last(letters: [Char]) -> [Char] { letters[..max(letters.size - 1, 0)] }
 
-  if count < chars.size - 1 { key_grows_after_cut(chars[..chars.size - 1], count, case) }
-}
-
-proof fn one_more_leads_back(
-  before: [Anchor],
-  after: [Anchor],
-  done: [Char],
-  char: Char,
-  case: Case,
-) {
-  spec chars = done + [char]
-  spec size = key_of(chars, case).size
-
-  require lead_back(before, done, case)
-  require every anchor in before { anchor.in_key <= key_of(done, case).size }
-  require if size - key_of(done, case).size == char.utf8_size() {
-    after == before
-  } else {
-    after.size == before.size + 1
-      and after[..before.size] == before
-      and after[before.size].in_key == size
-      and after[before.size].in_original == size_in_bytes(chars)
-  }
-
-  claim lead_back(after, chars, case)
-
-  prove every count in 0..=done.size {
-    if can_cut(chars, count) {
-      follow(after, key_of(chars[..count], case).size) == size_in_bytes(chars[..count])
+// Each cut before the end of `chars` is in the first `size` bytes of the key, and leads back.
+spec fn lead_back_inside(anchors: [Anchor], chars: [Char], case: Case, size: Int) -> Bool {
+  every count in 0..chars.size {
+    if can_cut(chars, count, case) {
+      in_key = key_of(chars[..count], case).size
+      in_key <= size and follow(anchors, in_key) == size_in_bytes(chars[..count])
     }
-  } by {
-    key_grows_after_cut(chars, count, case)
-    prove can_cut(done, count)
   }
 }
 
@@ -65,7 +36,7 @@ pub proof fn match_is_found(key: SearchKey, wanted: [u8], start: Int, end: Int) 
 
   prove every last in 0..=key.original.size {
     every first in 0..=last {
-      if can_cut(key.original, first) and can_cut(key.original, last) {
+      if can_cut(key.original, first, key.case) and can_cut(key.original, last, key.case) {
         at = key_of(key.original[..first], key.case).size
         part = key_of(key.original[first..last], key.case)
         appears_at(key.text, part, at)
@@ -94,7 +65,7 @@ pub proof fn cuts_keep_order(key: SearchKey, earlier: Int, later: Int) {
 spec fn cut_at(chars: [Char], in_key: Int, case: Case) -> Int {
   claim 0 <= result <= chars.size
   claim if key_of(chars, case).is_boundary(in_key) {
-    can_cut(chars, result) and key_of(chars[..result], case).size == in_key
+    can_cut(chars, result, case) and key_of(chars[..result], case).size == in_key
   }
 
   if chars.size == 0 or in_key >= key_of(chars, case).size { return chars.size }
@@ -102,7 +73,7 @@ spec fn cut_at(chars: [Char], in_key: Int, case: Case) -> Int {
 }
 
 proof fn key_of_slice(chars: [Char], first: Int, last: Int, case: Case) {
-  require can_cut(chars, first), can_cut(chars, last), first <= last
+  require can_cut(chars, first, case), can_cut(chars, last, case), first <= last
   claim key_of(chars[..last], case).size
     == key_of(chars[..first], case).size + key_of(chars[first..last], case).size
   claim appears_at(
@@ -112,13 +83,29 @@ proof fn key_of_slice(chars: [Char], first: Int, last: Int, case: Case) {
   )
 
   key_splits_at_cut(chars, last, case)
+  key_splits_at_cut(chars[..last], first, case)
 }
 
 proof fn key_splits_at_cut(chars: [Char], count: Int, case: Case) {
-  require can_cut(chars, count)
+  require can_cut(chars, count, case)
   claim key_of(chars, case) == key_of(chars[..count], case) + key_of(chars[count..], case)
 
-  if count < chars.size { key_splits_at_cut(chars[..chars.size - 1], count, case) }
+  letters_split_at_cut(chars, count, case)
+  encoded_splits(letters_of(chars[..count], case), letters_of(chars[count..], case))
+}
+
+proof fn letters_split_at_cut(chars: [Char], count: Int, case: Case) {
+  require can_cut(chars, count, case)
+  claim letters_of(chars, case)
+    == letters_of(chars[..count], case) + letters_of(chars[count..], case)
+
+  if count < chars.size { letters_split_at_cut(chars[..chars.size - 1], count, case) }
+}
+
+proof fn encoded_splits(first: [Char], second: [Char]) {
+  claim encoded(first + second) == encoded(first) + encoded(second)
+
+  if second.size > 0 { encoded_splits(first, second[..second.size - 1]) }
 }
 
 proof fn cut_by_bytes(text: Str, at: Size) {
