@@ -67,6 +67,19 @@ test "the phrases in a list come after those on the command line" with scenarios
   })
 }
 
+test "lists that were joined into one may each have a byte-order mark" with scenarios {
+  with_letters(() => {
+    write_file("list", "\u{feff}Sir\r\n\u{feff}needed\r\n")
+    expect run_command("-f list -w 0 ann.txt") == printed([
+      "Sir (1 occurrence)",
+      "  ann.txt:1  [Sir]",
+      "",
+      "needed (1 occurrence)",
+      "  ann.txt:2  [needed]",
+    ])
+  })
+}
+
 test "a list of phrases that's missing or blank is refused" with scenarios {
   with_letters(() => {
     expect run_command("-p Sir -f list ann.txt")
