@@ -128,3 +128,21 @@ test "no match is missed among many phrases" {
   for number in 2..=255 { words.push(word(number)) }
   expect_all_found(words.last_items(each(1, 64, 65, 254)), words.join(" "))
 }
+
+table ListPiece   | text: Str {
+  letter          | "a"
+  space           | " "
+  line_feed       | "\n"
+  lone_cr         | "\r"
+  byte_order_mark | "\u{feff}"
+}
+
+test "a list means the same on its own, after another, or a line at a time" (
+  first_pieces: List<ListPiece>,
+  second_pieces: List<ListPiece>,
+) {
+  first = first_pieces.map(piece => piece.text).join("")
+  second = second_pieces.map(piece => piece.text).join("")
+  expect parse_list("{first}\n{second}") == parse_list(first) + parse_list(second)
+  expect first.split_in(ascii_set("\r\n")).filter_map(line => parse(line)) == parse_list(first)
+}
