@@ -34,8 +34,8 @@
   `ss`. `H̱` matches `ẖ`, though Unicode has a composed form of only the small letter.
 - A character is what a reader sees as one, such as a letter with its marks. If a match begins or
   ends inside one, the brackets take in all of it. A window may end in the middle of a word.
-- White space around a phrase is ignored. A blank `--phrase` is refused, and a blank line in a list
-  is skipped.
+- White space and byte-order marks around a phrase are ignored. A blank `--phrase` is refused, and
+  a blank line in a list is skipped.
 - Phrases that would match the same text are listed once, under the first spelling. A file that's
   named twice, by any path, is searched once, under the first name.
 - A phrase that never occurs still gets its heading, with 0 occurrences.

@@ -67,10 +67,16 @@ fn is_inside_character(text: [Symbol], at: Int) -> Bool {
   0 < at < text.size and text[at] is :underline and text[at - 1] is not :byte_order_mark
 }
 
-// Leaves one space between the words, and none around them.
+fn Symbol.is_padding(self) -> Bool { @is_blank() or self is :byte_order_mark }
+
+// Leaves one space between the words, and neither spaces nor byte-order marks around them.
 fn phrase_of(typed: [Symbol]) -> List<Symbol> {
   var phrase = List<Symbol>()
   for at, symbol in typed {
+    if typed[..at + 1].all(one => one.is_padding()) or typed[at..].all(one => one.is_padding()) {
+      continue
+    }
+
     if symbol.is_blank() { continue }
     if not phrase.is_empty() and typed[at - 1].is_blank() { phrase.push(:space) }
     phrase.push(symbol)
@@ -202,7 +208,7 @@ test "the whole output matches the model" (
   phrases = typed.map(letters => letters.map(letter => alphabet[letter]))
   expect_model_output(Request {
     files,
-    typed: phrases.filter(phrase => not phrase.all(symbol => symbol.is_blank())),
+    typed: phrases.filter(phrase => not phrase_of(phrase).is_empty()),
     list: listed.flat_map(((letters, ending)) => {
       letters.map(letter => alphabet[letter]) + [ending.symbol]
     }),
