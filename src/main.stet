@@ -73,6 +73,13 @@ fn phrase_argument(typed: Str) -> Phrase {
   phrases.parse(text) else fail cli.invalid("concordance", "a phrase can't be blank")
 }
 
+// Each file in `seen` is one of the first `count` in `files`.
+spec fn are_among(seen: Seen, files: [cli.File], count: Int) -> Bool {
+  every _, other in seen {
+    any at, file in files { at < count and identical(file, other) }
+  }
+}
+
 // Reports each file that can't be read, and returns false if there was one.
 fn add_files(edit gathered: Concordance, files: [cli.File]) -> Bool {
   claim result == add_file never failed
@@ -86,10 +93,12 @@ fn add_files(edit gathered: Concordance, files: [cli.File]) -> Bool {
     add_file.calls.size < files.size and identical(file, files[add_file.calls.size])
   }
 
-  claim before add_file(_, earlier, _) { add_file called or earlier.is_empty() }
+  // A file can only be skipped in favor of one that came before it.
+  claim before add_file(_, earlier, _) { are_among(earlier, files, add_file.calls.size) }
 
   var seen = Seen(), has_all = true
   for file in files {
+    invariant are_among(seen, files, add_file.calls.size)
     invariant if has_all {
       gathered.documents.size == old gathered.documents.size + io.read_text.calls.size
     }
