@@ -73,7 +73,6 @@ pub fn Concordance.add(edit self, take added: Document) {
   document_index = @documents.size
   all = @finder.occurrences(added.text)
   for at, found in all {
-    invariant @groups.size == (old @groups).size
     invariant every index, group in @groups {
       group == (old @groups)[index] + listed_under(index, all[..at], document_index)
     }

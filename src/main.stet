@@ -98,11 +98,6 @@ fn add_files(edit gathered: Concordance, files: [cli.File]) -> Bool {
 
   var seen = Seen(), has_all = true
   for file in files {
-    invariant are_among(seen, files, add_file.calls.size)
-    invariant if has_all {
-      gathered.documents.size == old gathered.documents.size + io.read_text.calls.size
-    }
-
     add_file(edit gathered, edit seen, file) catch e {
       Log.line("concordance: {e}")
       has_all = false

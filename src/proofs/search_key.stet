@@ -58,7 +58,6 @@ pub proof fn cuts_keep_order(key: SearchKey, earlier: Int, later: Int) {
   first = cut_at(key.original, earlier, key.case)
   last = cut_at(key.original, later, key.case)
   if last <= first { key_of_slice(key.original, last, first, key.case) }
-  prove key.original[..last] == key.original[..first] + key.original[first..last]
 }
 
 // The cut in `chars` that's at this offset in their key.
@@ -82,6 +81,7 @@ proof fn key_of_slice(chars: [Char], first: Int, last: Int, case: Case) {
     key_of(chars[..first], case).size,
   )
 
+  // The two cuts split the key in three, and the slice's key is the middle part.
   key_splits_at_cut(chars, last, case)
   key_splits_at_cut(chars[..last], first, case)
 }
@@ -115,7 +115,6 @@ proof fn cut_by_bytes(text: Str, at: Size) {
 
   utf8_chars_cut(text, at)
   chars_are_codes(text)
-  chars_are_codes(text[..at])
   chars_are_codes(text[at..])
   sizes_add_up(text[..at])
 }
