@@ -80,6 +80,61 @@ test "lists that were joined into one may each have a byte-order mark" with scen
   })
 }
 
+test "a soft hyphen doesn't hide a phrase, and takes no width" with scenarios {
+  with_letters(() => {
+    write_file("ann.txt", "Dear Sir,\nFor the com\u{ad}mon go\u{ad}od faith is need\u{ad}ed.\n")
+    expect run_command("-w 8 -p 'the common good' -p 'good faith' ann.txt") == printed([
+      "the common good (1 occurrence)",
+      "  ann.txt:2  ir, For [the common good] faith i",
+      "",
+      "good faith (1 occurrence)",
+      "  ann.txt:2   common [good faith] is need",
+    ])
+  })
+}
+
+test "invisible characters don't break a run of spaces, or change line numbers" with scenarios {
+  with_letters(() => {
+    write_file(
+      "a.txt",
+      "in \u{200b}good \u{200b} faith\u{200b}, or\n\u{200b}\nin good\u{2060}\n\u{feff}faith.\n",
+    )
+    expect run_command("-w 4 -p 'good faith' a.txt") == printed([
+      "good faith (2 occurrences)",
+      "  a.txt:1   in [good  faith], or",
+      "  a.txt:3   in [good faith].",
+    ])
+  })
+}
+
+test "direction marks aren't shown, but other control characters are" with scenarios {
+  with_letters(() => {
+    write_file(
+      "a.txt",
+      "\u{202e}so \u{2066}good\u{200f} fa\u{200e}ith\u{2069}\u{61c} \u{1b}[2J\u{202c}\n",
+    )
+    expect run_command("-w 6 -p 'good faith' a.txt")
+      == printed(["good faith (1 occurrence)", "  a.txt:1  so [good faith] \u{fffd}[2J"])
+  })
+}
+
+test "invisible characters neither tell phrases apart nor part an accent" with scenarios {
+  with_letters(() => {
+    write_file("list", "\u{200b} \u{ad}\nbonne\u{200b} volonté\n")
+    write_file("a.txt", "de bonne volonte\u{ad}\u{301}.\n")
+    expect run_command("-i -p 'Bonne vo\u{ad}lonté' -f list a.txt")
+      == printed(["Bonne volonté (1 occurrence)", "  a.txt:1  de [bonne volonté]."])
+  })
+}
+
+test "the joiners are part of a word's spelling" with scenarios {
+  with_letters(() => {
+    write_file("a.txt", "go\u{200c}od faith\ngo\u{200d}od faith\ngo\u{200b}od faith\n")
+    expect run_command("-w 0 -p 'good faith' a.txt")
+      == printed(["good faith (1 occurrence)", "  a.txt:3  [good faith]"])
+  })
+}
+
 test "a list of phrases that's missing or blank is refused" with scenarios {
   with_letters(() => {
     expect run_command("-p Sir -f list ann.txt")
@@ -170,12 +225,13 @@ test "a file's name can't garble the terminal, in a row or in a message" with sc
   })
 }
 
-table Mistake | arguments: Str       | message: Str {
-  no_phrase   | "ann.txt"            | "give at least one phrase"
-  no_file     | "-p good"            | "too few arguments"
-  blank       | "-p ' ' ann.txt"     | "a phrase can't be blank"
-  negative    | "-p a -w -1 ann.txt" | "can't be negative"
-  no_number   | "-p a -w x ann.txt"  | "has to be an integer"
+table Mistake | arguments: Str                         | message: Str {
+  no_phrase   | "ann.txt"                              | "give at least one phrase"
+  no_file     | "-p good"                              | "too few arguments"
+  blank       | "-p ' ' ann.txt"                       | "a phrase can't be blank"
+  invisible   | "-p '\u{ad} \u{200b}\u{200f}' ann.txt" | "a phrase can't be blank"
+  negative    | "-p a -w -1 ann.txt"                   | "can't be negative"
+  no_number   | "-p a -w x ann.txt"                    | "has to be an integer"
 }
 
 test "a mistake on the command line exits with 2" with scenarios {
