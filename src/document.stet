@@ -2,6 +2,8 @@
 import unicode
 import ./display
 
+part proofs/document
+
 const byte_order_mark = "\u{feff}"
 const line_endings = ascii_set("\r\n")
 
@@ -90,6 +92,22 @@ pub fn split_lines(contents: Str) -> List<Str> {
   }
 
   lines
+}
+
+// The characters that files and phrases are read without. The joiners U+200C and U+200D aren't among
+// them, since they're part of the spelling of Persian words and of emoji.
+table is_invisible(code: Int) -> Bool {
+  0xad                               => true  // the soft hyphen
+  0x200b or 0x2060                   => true  // the zero-width space and the word joiner
+  0xfeff                             => true  // the byte-order mark
+  0x61c or 0x200e or 0x200f          => true  // direction marks
+  0x202a..=0x202e or 0x2066..=0x2069 => true  // direction controls
+  else                               => false
+}
+
+// The range is there since a proof's numbers have no limit, and `is_invisible` is ordinary code.
+pub spec fn visible_codes(text: [u8]) -> [Int] {
+  utf8_chars(text).filter(code => not (0 <= code <= 0x10ffff and is_invisible(code)))
 }
 
 // Puts text in the form that a Document has. Accents are composed with their letters, so that the

@@ -14,6 +14,14 @@ pub fn parse(typed: Str) -> Phrase? {
   Phrase.of(unicode.words(document.prepare(trimmed)).join(" "))
 }
 
+// Two phrases that differ only in their invisible characters are the same, or are both blank.
+pub proof fn invisible_is_ignored(one: Str, other: Str) {
+  require document.visible_codes(one) == document.visible_codes(other)
+  claim parse(one) == parse(other)
+
+  document.invisible_is_ignored(one, other)
+}
+
 // Reads a phrase from each line that isn't blank.
 pub fn parse_list(contents: Str) -> List<Phrase> {
   document.split_lines(contents).filter_map(line => parse(line))
