@@ -1,8 +1,6 @@
 # Notes
 
 ## Open questions about the spec
-- **Should a search skip invisible characters?** It doesn't. A soft hyphen, a zero-width space or a
-  direction mark inside "good faith" keeps it from being listed, with no warning.
 - **Should a file with NUL bytes be refused?** It isn't, if it's valid UTF-8. So English saved as
   UTF-16 without a byte-order mark is read without complaint, and no phrase is found in it.
 
@@ -12,9 +10,11 @@
 2. Occurrences come in order of phrase and then position, each with its own file and line.
 3. The context on each side is the text that's really there, and is never wider than I asked.
 4. No character is ever cut in two, and the phrase itself is never trimmed.
-5. Each occurrence takes one line: line breaks are shown as spaces, and nothing in a file can
-   garble my terminal.
+5. Each occurrence takes one line: line breaks are shown as spaces, and nothing in a file or its
+   name can garble my terminal.
 6. I never get a concordance that silently leaves out one of my files.
+7. Putting any of the invisible characters that README.md lists inside a line of a file or inside a
+   phrase never changes the concordance.
 
 ## Other rules
 - The width counts columns on the screen. So `é` takes 1 and `善` takes 2, whatever their size in
@@ -22,17 +22,19 @@
 - A phrase needn't be whole words, so "good faith" is also listed in "good faithful".
 - A space in a phrase matches any run of white space, even a line break or a blank line. But a break
   is always a space, so 公共善 isn't found if it's wrapped, nor is a word that's hyphenated at a
-  line's end.
+  line's end, even with a soft hyphen.
 - Phrases are listed in the order in which they were given, and so are the files under each phrase.
 - An occurrence's line is the one where it starts. LF, CR LF and CR each end a line, and each is
-  shown as one space. The break that ends the last line isn't shown, nor is a byte-order mark that
-  starts the file.
+  shown as one space. The break that ends the last line isn't shown, even if invisible characters
+  follow it. Any other line that has only those still counts, even between a CR and an LF.
 - Tabs, form feeds and Unicode's line separators are shown as spaces, but don't count as lines.
-  Other control characters and direction marks are shown as U+FFFD, and are searched as that too.
+  Other control characters are shown as U+FFFD, and are searched as that too.
+- A file's name keeps its invisible characters, except that a row shows its direction marks and
+  controls as U+FFFD.
 - Files and phrases are put in Unicode's composed form (NFC), so the two encodings of `é` match
-  each other. Accents and punctuation matter, but a match may stop before an accent that Unicode
-  doesn't compose with its letter. So "cafe" isn't listed in "café", but Yoruba "ọkọ" is listed in
-  "ọkọ̀".
+  each other, even if an invisible character stood between the letter and its accent.
+- Accents and punctuation matter, but a match may stop before an accent that Unicode doesn't compose
+  with its letter. So "cafe" isn't listed in "café", but Yoruba "ọkọ" is listed in "ọkọ̀".
 - Ignoring case works in every alphabet, one letter for one: `ſ` matches `s`, but `ß` doesn't match
   `ss`. `H̱` matches `ẖ`, though Unicode has a composed form of only the small letter. Such a letter
   with a further accent, as in `J̣̌` and `ǰ̣`, may not match its other case.
@@ -41,8 +43,8 @@
 - A character is what a reader sees as one, such as a letter with its marks. If a match begins or
   ends inside one, the brackets take in all of it, so two matches in one character look the same. A
   window may end in the middle of a word.
-- White space and byte-order marks around a phrase are ignored. A blank `--phrase` is refused, and
-  a blank line in a list is skipped.
+- White space around a phrase is ignored. A phrase with only white space and invisible characters is
+  blank. A blank `--phrase` is refused, and a blank line in a list is skipped.
 - Phrases that would match the same text are listed once, under the first spelling. A file that's
   named twice, by any path, is searched once, under the first name.
 - A phrase that never occurs still gets its heading, with 0 occurrences.

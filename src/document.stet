@@ -4,7 +4,6 @@ import ./display
 
 part proofs/document
 
-const byte_order_mark = "\u{feff}"
 const line_endings = ascii_set("\r\n")
 
 // `text` is the whole file on one line, and `line_breaks` has the offset of each space in it that
@@ -69,22 +68,22 @@ pub fn Document.line_at(self, offset: Int) -> Int {
   @line_breaks.partition_point(line_break => line_break < offset) + 1
 }
 
-// LF, CR LF and CR each end a line, and the last line needs no ending.
+// LF, CR LF and CR each end a line. The last line needs no ending, unless it's all invisible.
 spec fn lines_in(bytes: [u8]) -> [[u8]] {
-  if bytes.size == 0 { return [] }
+  if visible_codes(bytes).size == 0 { return [] }
   end = bytes.find_where(byte => byte == '\r' or byte == '\n') else return [bytes]
   ending_size = if appears_at(bytes, "\r\n", end) { 2 } else { 1 }
   [bytes[..end]] + lines_in(bytes[end + ending_size..])
 }
 
-// Splits a file at LF, CR LF or CR, and leaves out any byte-order mark.
+// Splits a file at LF, CR LF or CR. This comes before invisible characters are left out, since a CR
+// and an LF with only those between them are two line breaks.
 pub fn split_lines(contents: Str) -> List<Str> {
-  spec body = if contents.starts_with("\u{feff}") { contents.bytes[3..] } else { contents.bytes }
-  claim result == lines_in(body)
+  claim result == lines_in(contents)
 
-  var lines = List<Str>(), rest = contents.trim_prefix(byte_order_mark)
-  while not rest.is_empty() {
-    invariant lines + lines_in(rest) == lines_in(body)
+  var lines = List<Str>(), rest = contents
+  while has_visible(rest) {
+    invariant lines + lines_in(rest) == lines_in(contents)
 
     end = rest.bytes.find_in(line_endings) else rest.size
     lines.push(rest[..end])
@@ -94,8 +93,8 @@ pub fn split_lines(contents: Str) -> List<Str> {
   lines
 }
 
-// The characters that files and phrases are read without. The joiners U+200C and U+200D aren't among
-// them, since they're part of the spelling of Persian words and of emoji.
+// The characters that files and phrases are read without. The joiners U+200C and U+200D aren't
+// among them, since they're part of the spelling of Persian words and of emoji.
 table is_invisible(code: Int) -> Bool {
   0xad                               => true  // the soft hyphen
   0x200b or 0x2060                   => true  // the zero-width space and the word joiner
@@ -110,11 +109,35 @@ pub spec fn visible_codes(text: [u8]) -> [Int] {
   utf8_chars(text).filter(code => not (0 <= code <= 0x10ffff and is_invisible(code)))
 }
 
+fn has_visible(text: Str) -> Bool {
+  claim result == (visible_codes(text).size > 0)
+
+  proof display.chars_are_codes(text)
+  text.chars.any(char => not is_invisible(Int(char)))
+}
+
+fn without_invisible(text: Str) -> Text {
+  claim utf8_chars(result) == visible_codes(text)
+
+  // Most lines have none, and it's quicker to look than to copy a character at a time.
+  proof display.chars_are_codes(text)
+  if text.is_ascii() or not text.chars.any(char => is_invisible(Int(char))) { return text }
+
+  var visible = ""
+  for char in text.chars {
+    invariant utf8_chars(visible) + visible_codes(_rest) == visible_codes(text)
+
+    if not is_invisible(Int(char)) { visible.push_char(char) }
+  }
+
+  visible
+}
+
 // Puts text in the form that a Document has. Accents are composed with their letters, so that the
-// two ways to encode é match each other.
+// two ways to encode é match each other, even if an invisible character stood between.
 pub fn prepare(text: Str) -> Text {
   claim display.is_safe(result)
-  claim utf8_chars(result) == display.shown_codes(unicode.nfc(text))
+  claim utf8_chars(result) == display.shown_codes(unicode.nfc(without_invisible(text)))
 
-  display.one_line(unicode.nfc(text))
+  display.one_line(unicode.nfc(without_invisible(text)))
 }

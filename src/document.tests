@@ -21,6 +21,20 @@ test "a byte-order mark isn't part of the text" {
   expect Document("letter", "\u{feff}Sir").text == "Sir"
 }
 
+test "a line break is a space even after a soft hyphen" {
+  expect Document("letter", "com\u{ad}\nmon").text == "com mon"
+}
+
+test "a line of invisible characters counts as a line, but not after the last break" {
+  letter = Document("letter", "a\r\u{200b}\nb\n\u{200b}")
+  expect letter.text == "a  b"
+  expect letter.line_at(3) == 3
+}
+
+test "a file's name keeps its invisible characters, or shows them as U+FFFD" {
+  expect Document("a\u{ad}\u{200b}\u{200f}", "").name == "a\u{ad}\u{200b}\u{fffd}"
+}
+
 test "an accent is composed with its letter" {
   expect Document("letter", "cafe\u{301}").text == "caf\u{e9}"
 }

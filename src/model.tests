@@ -4,25 +4,28 @@ import server/scenarios { CommandResult, run_command, write_file }
 import ./main
 
 // The three forms of s differ only in case, and the long one is a byte longer than the others. The
-// underline is a mark that no letter composes with.
-table Symbol      | written: Str | shown: Str | small: Str | columns: Int {
-  s               | "s"          | "s"        | "s"        | 1
-  space           | " "          | " "        | " "        | 1
-  capital_s       | "S"          | "S"        | "s"        | 1
-  line_feed       | "\n"         | " "        | " "        | 1
-  long_s          | "ſ"          | "ſ"        | "s"        | 1
-  wide            | "善"         | "善"       | "善"       | 2
-  crlf            | "\r\n"       | " "        | " "        | 1
-  accented        | "E\u{301}"   | "É"        | "é"        | 1
-  composed        | "é"          | "é"        | "é"        | 1
-  tab             | "\t"         | " "        | " "        | 1
-  lone_cr         | "\r"         | " "        | " "        | 1
-  line_separator  | "\u{2028}"   | " "        | " "        | 1
-  no_break_space  | "\u{a0}"     | "\u{a0}"   | "\u{a0}"   | 1
-  byte_order_mark | "\u{feff}"   | "\u{feff}" | "\u{feff}" | 0
-  escape          | "\u{1b}"     | "\u{fffd}" | "\u{fffd}" | 1
-  right_to_left   | "\u{202e}"   | "\u{fffd}" | "\u{fffd}" | 1
-  underline       | "\u{332}"    | "\u{332}"  | "\u{332}"  | 0
+// underline is a mark that no letter composes with. The invisible symbols are shown as nothing,
+// while `no_width` is a character that can't be seen either, but is kept.
+table Symbol      | written: Str     | shown: Str | small: Str | columns: Int {
+  s               | "s"              | "s"        | "s"        | 1
+  space           | " "              | " "        | " "        | 1
+  capital_s       | "S"              | "S"        | "s"        | 1
+  line_feed       | "\n"             | " "        | " "        | 1
+  long_s          | "ſ"              | "ſ"        | "s"        | 1
+  wide            | "善"             | "善"       | "善"       | 2
+  crlf            | "\r\n"           | " "        | " "        | 1
+  accented        | "E\u{301}"       | "É"        | "é"        | 1
+  composed        | "é"              | "é"        | "é"        | 1
+  tab             | "\t"             | " "        | " "        | 1
+  lone_cr         | "\r"             | " "        | " "        | 1
+  line_separator  | "\u{2028}"       | " "        | " "        | 1
+  no_break_space  | "\u{a0}"         | "\u{a0}"   | "\u{a0}"   | 1
+  no_width        | "\u{2061}"       | "\u{2061}" | "\u{2061}" | 0
+  escape          | "\u{1b}"         | "\u{fffd}" | "\u{fffd}" | 1
+  underline       | "\u{332}"        | "\u{332}"  | "\u{332}"  | 0
+  byte_order_mark | "\u{feff}"       | ""         | ""         | 0
+  right_to_left   | "\u{202e}"       | ""         | ""         | 0
+  parted_accent   | "E\u{ad}\u{301}" | "É"        | "é"        | 1
 }
 
 data File { name: Text, contents: List<Symbol> }
@@ -39,6 +42,7 @@ data Request {
 type Row { place: Text, before: List<Symbol>, rest: Text }
 
 fn Symbol.is_blank(self) -> Bool { @shown == " " or self is :no_break_space }
+fn Symbol.is_invisible(self) -> Bool { @shown == "" }
 fn Symbol.ends_line(self) -> Bool { self is :line_feed | :crlf | :lone_cr }
 
 fn Symbol.searched(self, ignores_case: Bool) -> Str {
@@ -49,11 +53,11 @@ fn written(symbols: [Symbol]) -> Text { symbols.map(symbol => symbol.written).jo
 fn show(symbols: [Symbol]) -> Text { symbols.map(symbol => symbol.shown).join("") }
 fn columns(symbols: [Symbol]) -> Int { symbols.sum(symbol => symbol.columns) }
 
-// A file's text has neither its byte-order mark nor the break that ends its last line.
+// A file's text has neither its invisible symbols nor the break that ends its last line.
 fn text_of(contents: [Symbol]) -> List<Symbol> {
   var text = List<Symbol>()
   for at, symbol in contents {
-    if at == 0 and symbol is :byte_order_mark { continue }
+    if symbol.is_invisible() { continue }
     if symbol is :line_feed and contents.get(at - 1) == Symbol.lone_cr { continue }
     text.push(symbol)
   }
@@ -62,23 +66,18 @@ fn text_of(contents: [Symbol]) -> List<Symbol> {
   text
 }
 
-// A mark belongs to whatever is before it, unless that's invisible.
+// A mark belongs to whatever is before it, unless that's `no_width`.
 fn is_inside_character(text: [Symbol], at: Int) -> Bool {
-  0 < at < text.size and text[at] is :underline and text[at - 1] is not :byte_order_mark
+  0 < at < text.size and text[at] is :underline and text[at - 1] is not :no_width
 }
 
-fn Symbol.is_padding(self) -> Bool { @is_blank() or self is :byte_order_mark }
-
-// Leaves one space between the words, and neither spaces nor byte-order marks around them.
+// Leaves one space between the words, none around them, and nothing invisible.
 fn phrase_of(typed: [Symbol]) -> List<Symbol> {
+  visible = typed.filter(symbol => not symbol.is_invisible())
   var phrase = List<Symbol>()
-  for at, symbol in typed {
-    if typed[..at + 1].all(one => one.is_padding()) or typed[at..].all(one => one.is_padding()) {
-      continue
-    }
-
+  for at, symbol in visible {
     if symbol.is_blank() { continue }
-    if not phrase.is_empty() and typed[at - 1].is_blank() { phrase.push(:space) }
+    if not phrase.is_empty() and visible[at - 1].is_blank() { phrase.push(:space) }
     phrase.push(symbol)
   }
 

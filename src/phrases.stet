@@ -7,12 +7,8 @@ import ./search_key { Case, SearchKey }
 // A phrase in a Document's form, with single spaces between its words.
 pub type Phrase = Text where it.size > 0
 
-// Returns none if what the user typed is blank. A byte-order mark comes along unseen with a phrase
-// that was taken from the top of a file.
-pub fn parse(typed: Str) -> Phrase? {
-  trimmed = unicode.trim_where(typed, char => char.is_space() or char == '\u{feff}')
-  Phrase.of(unicode.words(document.prepare(trimmed)).join(" "))
-}
+// Returns none if what the user typed is blank.
+pub fn parse(typed: Str) -> Phrase? { Phrase.of(unicode.words(document.prepare(typed)).join(" ")) }
 
 // Two phrases that differ only in their invisible characters are the same, or are both blank.
 pub proof fn invisible_is_ignored(one: Str, other: Str) {

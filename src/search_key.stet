@@ -1,5 +1,6 @@
 // Text without the differences that a search ignores, and the way back to the original.
 import unicode
+import ./display
 
 part proofs/search_key
 

@@ -5,4 +5,6 @@ part of document
 pub proof fn invisible_is_ignored(one: Str, other: Str) {
   require visible_codes(one) == visible_codes(other)
   claim prepare(one) == prepare(other)
+
+  utf8_back(without_invisible(one), without_invisible(other))
 }

@@ -114,14 +114,9 @@ proof fn cut_by_bytes(text: Str, at: Size) {
   claim size_in_bytes(text[..at].chars.remaining()) == at
 
   utf8_chars_cut(text, at)
-  chars_are_codes(text)
-  chars_are_codes(text[at..])
+  display.chars_are_codes(text)
+  display.chars_are_codes(text[at..])
   sizes_add_up(text[..at])
-}
-
-proof fn chars_are_codes(text: Str) {
-  claim text.chars.remaining().size == utf8_chars(text).size
-  claim every at, char in text.chars.remaining() { Int(char) == utf8_chars(text)[at] }
 }
 
 proof fn sizes_add_up(text: Str) {
