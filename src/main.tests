@@ -164,6 +164,24 @@ test "every file that can't be read is named, and nothing is printed" with scena
   })
 }
 
+// ASCII text in UTF-16, with no byte-order mark.
+fn utf16(text: Str, is_big_endian: Bool) -> List<u8> {
+  text.bytes.flat_map(byte => if is_big_endian { [0, byte] } else { [byte, 0] })
+}
+
+test "a file or a list in UTF-16 is refused, even with no byte-order mark" with scenarios {
+  (arguments, name) =
+    each(("-p 'good faith' ann.txt ben.txt", "ben.txt"), ("-f list ann.txt", "list"))
+  with_letters(() => {
+    write_file("ben.txt", utf16("I write in good faith.\r\n", is_big_endian: false))
+    write_file("list", utf16("good faith\r\n", is_big_endian: true))
+    expect run_command(arguments) == CommandResult {
+      exit_code: 1,
+      stderr: "concordance: \"{name}\": it has a NUL byte, and may be UTF-16\n",
+    }
+  })
+}
+
 test "a folder, or a file that she may not read, stops the concordance too" with scenarios {
   with_letters(() => {
     write_file("box/cy.txt", "good")
