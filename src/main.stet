@@ -39,6 +39,11 @@ fn main() -> u8 {
     }
   }
 
+  // Nothing is shown if any file or list had a NUL byte.
+  claim before output.show(_, _) {
+    every io.read_text(_, _) returned contents { not contents.bytes.has(0) }
+  }
+
   options = cli.read<Options>("concordance") catch e { return cli.report(e) }
   finder = make_finder(options) catch e {
     return match e {

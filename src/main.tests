@@ -182,6 +182,38 @@ test "a file or a list in UTF-16 is refused, even with no byte-order mark" with 
   })
 }
 
+table Fault | inserted: List<u8> | message: Str {
+  nul       | [0]                | "it has a NUL byte, and may be UTF-16"
+  latin1    | [0xe9]             | "it isn't UTF-8 text"
+  both      | [0xff, 0xfe, 0]    | "it has a NUL byte, and may be UTF-16"
+}
+
+// Each of the four inputs may get a fault, at any offset.
+test "every list and file that isn't text is named, and nothing is printed" (
+  faults: [(Fault, u16)?; 4],
+) with scenarios {
+  text = "good faith\r\n".repeat(1000).into_bytes()
+  scenarios.run(main, autostart: false, () => {
+    var messages = ""
+    for index, name in ["list1", "list2", "file1", "file2"] {
+      if faults[index] is some((fault, offset)) {
+        at = min(Int(offset), text.size)
+        write_file(name, concat([text[..at], fault.inserted, text[at..]]))
+        messages.add("concordance: \"{name}\": {fault.message}\n")
+      } else {
+        write_file(name, "good")
+      }
+    }
+
+    expect run_command("-f list1 -f list2 file1 file2")
+      == if messages.is_empty() {
+        printed(["good (2 occurrences)", "  file1:1  [good]", "  file2:1  [good]"])
+      } else {
+        CommandResult { exit_code: 1, stderr: messages }
+      }
+  })
+}
+
 test "a folder, or a file that she may not read, stops the concordance too" with scenarios {
   with_letters(() => {
     write_file("box/cy.txt", "good")
@@ -235,6 +267,13 @@ test "a file's name can't garble the terminal, in a row or in a message" with sc
     expect run_command("-p x '{name}'") == CommandResult {
       exit_code: 1,
       stderr: `concordance: "a\x1b[2J\x0a\xe2\x80\xae": no such file or folder` + "\n",
+    }
+
+    write_file(name, "x\u{0}\u{1b}[2J")
+    expect run_command("-p x '{name}'") == CommandResult {
+      exit_code: 1,
+      stderr: `concordance: "a\x1b[2J\x0a\xe2\x80\xae": it has a NUL byte, and may be UTF-16`
+        + "\n",
     }
 
     write_file(name, "x")
