@@ -1,8 +1,7 @@
 # Notes
 
 ## Open questions about the spec
-- **Should a file with NUL bytes be refused?** It isn't, if it's valid UTF-8. So English saved as
-  UTF-16 without a byte-order mark is read without complaint, and no phrase is found in it.
+None.
 
 ## Rules that must always hold
 1. Every occurrence of every phrase is listed once, even where it overlaps another, and nothing
@@ -15,6 +14,7 @@
 6. I never get a concordance that silently leaves out one of my files.
 7. Putting any of the invisible characters that README.md lists inside a line of a file or inside a
    phrase never changes the concordance.
+8. I never get a concordance if one of my files or lists has a NUL byte.
 
 ## Other rules
 - The width counts columns on the screen. So `é` takes 1 and `善` takes 2, whatever their size in
@@ -48,6 +48,7 @@
 - Phrases that would match the same text are listed once, under the first spelling. A file that's
   named twice, by any path, is searched once, under the first name.
 - A phrase that never occurs still gets its heading, with 0 occurrences.
-- If any file can't be read or isn't UTF-8, each such file is named, and no concordance is printed.
+- If any file or list can't be read, isn't UTF-8 or has a NUL byte, each such one is named, lists
+  first, and no concordance is printed. One that has both faults gets the message about the NUL.
 - Output is long if it wouldn't fit on the terminal along with a prompt, counting lines that wrap.
   Output to a file or a pipe is never paged.

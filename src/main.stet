@@ -4,6 +4,7 @@ import system
 import ./concordance { Concordance }
 import ./document { Document }
 import ./excerpts { Width }
+import ./input
 import ./output
 import ./phrases { Finder, Phrase }
 
@@ -39,37 +40,70 @@ fn main() -> u8 {
     }
   }
 
-  // Nothing is shown if any file or list had a NUL byte.
+  // Nothing is shown unless every list was read too, and no file or list had a NUL byte.
   claim before output.show(_, _) {
-    every io.read_text(_, _) returned contents { not contents.bytes.has(0) }
-  }
-
-  options = cli.read<Options>("concordance") catch e { return cli.report(e) }
-  finder = make_finder(options) catch e {
-    return match e {
-      cli.Error(mistake) => cli.report(mistake)
-      io.Error(failure) => io.report(1, "concordance: {failure}")
+    any cli.read<Options>(_, _, _, _, _) returned given {
+      any add_lists(_, lists) returned true { identical(lists, given.phrase_files) }
     }
   }
 
+  claim before output.show(_, _) {
+    every io.read(_, _) returned bytes { not bytes.has(0) }
+  }
+
+  // There's no other way to read one. Paging only looks for the pager's program.
+  claim never uses files except [input.read, io.stat, io.is_same_file, output.page]
+
+  options = cli.read<Options>("concordance") catch e { return cli.report(e) }
+  (finder, has_lists) = make_finder(options) catch e { return cli.report(e) }
+
+  // The files are tried even if a list was refused, so that one run names all that need mending.
   var gathered = Concordance(finder)
-  if not add_files(edit gathered, options.files) { return 1 }
+  has_files = add_files(edit gathered, options.files)
+  if not (has_lists and has_files) { return 1 }
 
   output.show(gathered, options.width) catch e { return io.report(1, "concordance: {e}") }
 
   0
 }
 
-fn make_finder(options: Options) -> Finder {
+// Also returns whether every list could be read. If not, the finder lacks some phrases.
+fn make_finder(options: Options) -> (Finder, Bool) {
   var given = options.phrases.map(typed => phrase_argument(typed))
-  for file in options.phrase_files { given.append(phrases.parse_list(io.read_text(file.path()))) }
-  if given.is_empty() {
+  has_lists = add_lists(edit given, options.phrase_files)
+  if has_lists and given.is_empty() {
     fail cli.invalid("concordance", "give at least one phrase, with --phrase or --phrase-file")
   }
 
-  Finder(given, if options.ignore_case { :ignored } else { :matters }) catch _ {
+  finder = Finder(given, if options.ignore_case { :ignored } else { :matters }) catch _ {
     fail cli.invalid("concordance", "the phrases are too many to search for at once")
   }
+
+  (finder, has_lists)
+}
+
+// Reports each list that can't be read, and returns false if there was one.
+fn add_lists(edit given: List<Phrase>, lists: [cli.File]) -> Bool {
+  claim result == input.read never failed
+  claim if result {
+    every io.read(_, _) returned bytes { not bytes.has(0) }
+  }
+
+  // Each list is tried once, in order.
+  claim input.read.calls.size == lists.size
+  claim before input.read(path) {
+    input.read.calls.size < lists.size and path == lists[input.read.calls.size].path()
+  }
+
+  var has_all = true
+  for list in lists {
+    given.append(phrases.parse_list(input.read(list.path()))) catch e {
+      Log.line("concordance: {e}")
+      has_all = false
+    }
+  }
+
+  has_all
 }
 
 fn phrase_argument(typed: Str) -> Phrase {
@@ -89,7 +123,11 @@ spec fn are_among(seen: Seen, files: [cli.File], count: Int) -> Bool {
 fn add_files(edit gathered: Concordance, files: [cli.File]) -> Bool {
   claim result == add_file never failed
   claim if result {
-    gathered.documents.size == old gathered.documents.size + io.read_text.calls.size
+    every io.read(_, _) returned bytes { not bytes.has(0) }
+  }
+
+  claim if result {
+    gathered.documents.size == old gathered.documents.size + input.read.calls.size
   }
 
   // Each file is tried once, in order.
@@ -116,7 +154,7 @@ fn add_files(edit gathered: Concordance, files: [cli.File]) -> Bool {
 fn add_file(edit gathered: Concordance, edit seen: Seen, file: cli.File) {
   // The file is read unless an earlier name leads to it now, and no other file is marked as seen.
   claim if succeeds {
-    io.read_text returned _ or any io.is_same_file(first, second) returned true {
+    input.read returned _ or any io.is_same_file(first, second) returned true {
       second == file.path() and any _, earlier in old seen { first == earlier.path() }
     }
   }
@@ -126,12 +164,12 @@ fn add_file(edit gathered: Concordance, edit seen: Seen, file: cli.File) {
   }
 
   // What's read is added under the file's name, and nothing else changes.
-  claim every io.read_text(path, _) returned contents {
+  claim every input.read(path) returned contents {
     path == file.path()
       and identical(gathered.documents, old gathered.documents + [Document(file.text(), contents)])
   }
 
-  claim io.read_text returned _ or identical(gathered, old gathered)
+  claim input.read returned _ or identical(gathered, old gathered)
 
   stat = io.stat(file.path()) else fail io.error(file.path(), :missing)
   identity = (stat.device, stat.inode)
@@ -140,5 +178,5 @@ fn add_file(edit gathered: Concordance, edit seen: Seen, file: cli.File) {
   if seen.get(identity) is some(earlier) and io.is_same_file(earlier.path(), file.path()) { return }
 
   seen[identity] = file
-  gathered.add(Document(file.text(), io.read_text(file.path())))
+  gathered.add(Document(file.text(), input.read(file.path())))
 }
