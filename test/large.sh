@@ -24,3 +24,21 @@ sed -n '1,2p; 250001,250004p; 500003,$p' out | diff expected -
 head -c 500000 /dev/zero | tr '\0' a > line.txt
 "$PROGRAM" -p aa line.txt > out
 test "$(grep -c -F '[aa]' out)" = 499999
+
+# Invisible characters change nothing, even 20 MB of them in one run.
+shy=$(printf '\302\255')
+{
+  awk -v shy="$shy" 'BEGIN { for (i = 0; i < 10000000; i++) printf "%s", shy }'
+  sed "s/o/o$shy/g" letters.txt
+} > marked.txt
+"$PROGRAM" -i -p 'good faith' letters.txt > plain
+mv marked.txt letters.txt
+"$PROGRAM" -i -p 'good faith' letters.txt | cmp plain -
+
+# A NUL byte is noticed at the very end.
+printf '\000' >> letters.txt
+status=0
+"$PROGRAM" -p 'good faith' letters.txt > out 2> errors || status=$?
+test "$status" = 1
+test ! -s out
+grep -q '"letters.txt": it has a NUL byte' errors
