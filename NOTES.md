@@ -4,22 +4,28 @@
 None.
 
 ## Rules that must always hold
-1. Every occurrence of every phrase is listed once, even where it overlaps another, and nothing
-   else is listed.
+1. Every occurrence of every phrase is found, in every mix of its spellings, and nothing else. Each
+   is listed once, even where it overlaps another, unless it lies within another of the same phrase.
+   Then only the outer one is listed.
 2. Occurrences come in order of phrase and then position, each with its own file and line.
 3. The context on each side is the text that's really there, and is never wider than I asked.
 4. No character is ever cut in two, and the phrase itself is never trimmed.
-5. Each occurrence takes one line: line breaks are shown as spaces, and nothing in a file or its
-   name can garble my terminal.
+5. Each occurrence takes one line: line breaks are shown as spaces, and nothing in a file, a table or
+   their names can garble my terminal.
 6. I never get a concordance that silently leaves out one of my files.
 7. Putting any of the invisible characters that README.md lists inside a line of a file or inside a
    phrase never changes the concordance.
-8. I never get a concordance if one of my files or lists has a NUL byte.
+8. I never get a concordance if one of my files, lists or tables has a NUL byte.
+9. A table never loses an occurrence: each match that's listed without it lies within one that's
+   listed with it, under the same phrase.
+10. The counts in a tally add up to its heading's.
 
 ## Other rules
 - The width counts columns on the screen. So `é` takes 1 and `善` takes 2, whatever their size in
   bytes.
-- A phrase needn't be whole words, so "good faith" is also listed in "good faithful".
+- Without `--whole-words`, a phrase needn't be whole words, so "good faith" is also listed in "good
+  faithful". In a mix, each word goes by its own rule, so with `good: goode` it's also listed in
+  "goode faithful".
 - A space in a phrase matches any run of white space, even a line break or a blank line. But a break
   is always a space, so 公共善 isn't found if it's wrapped, nor is a word that's hyphenated at a
   line's end, even with a soft hyphen.
@@ -41,14 +47,21 @@ None.
 - When case is ignored, `I`, `İ`, `i` and Turkish `ı` are all alike, so "sınır" is also listed in
   "sinir".
 - A character is what a reader sees as one, such as a letter with its marks. If a match begins or
-  ends inside one, the brackets take in all of it, so two matches in one character look the same. A
+  ends inside one, the brackets take in all of it, so two matches in one character look the same.
+  Whether a match is inside a word or within another goes by the match, and not by its brackets. A
   window may end in the middle of a word.
 - White space around a phrase is ignored. A phrase with only white space and invisible characters is
   blank. A blank `--phrase` is refused, and a blank line in a list is skipped.
-- Phrases that would match the same text are listed once, under the first spelling. A file that's
-  named twice, by any path, is searched once, under the first name.
+- Phrases that would match the same text without any table are listed once, as the first was typed.
+  A file that's named twice, by any path, is searched once, under the first name.
+- A table's lines end and are numbered as a file's are, blank ones included. Nothing can be quoted,
+  so a word can't have a colon, and a spelling can't have a comma. A comma at the end of a line
+  leaves a blank spelling.
 - A phrase that never occurs still gets its heading, with 0 occurrences.
-- If any file or list can't be read, isn't UTF-8 or has a NUL byte, each such one is named, lists
-  first, and no concordance is printed. One that has both faults gets the message about the NUL.
+- If any file, list or table can't be read, isn't UTF-8 or has a NUL byte, each such one is named,
+  and no concordance is printed. One that has both faults gets the message about the NUL. Lists come
+  first, then tables, then files.
+- Each bad line of a table gets one message, with its number and its first fault. That stops the
+  concordance even if no phrase has the line's word.
 - Output is long if it wouldn't fit on the terminal along with a prompt, counting lines that wrap.
   Output to a file or a pipe is never paged.
