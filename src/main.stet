@@ -7,6 +7,7 @@ import ./excerpts { Width }
 import ./input
 import ./output
 import ./phrases { Finder, Phrase }
+import ./search_key { Case }
 
 // Lists every occurrence of each phrase in UTF-8 text files, in the middle of its context.
 data Options {
@@ -15,6 +16,7 @@ data Options {
   phrase_files: List<cli.File>,  // a list of phrases, with one on each line
   width: Width = 30,             // columns of context on each side
   ignore_case: Bool,             // treat capital and small letters alike
+  whole_words: Bool,             // let no match begin or end inside a word
 }
 
 type Files = List<cli.File> where it.size > 0
@@ -27,7 +29,8 @@ Options is cli.Cli {
   phrases as "-p --phrase PHRASE",
   phrase_files as "-f --phrase-file LIST",
   width as "-w --width N",
-  ignore_case as "-i --ignore-case"
+  ignore_case as "-i --ignore-case",
+  whole_words as "--whole-words"
 }
 
 fn main() -> u8 {
@@ -75,7 +78,8 @@ fn make_finder(options: Options) -> (Finder, Bool) {
     fail cli.invalid("concordance", "give at least one phrase, with --phrase or --phrase-file")
   }
 
-  finder = Finder(given, if options.ignore_case { :ignored } else { :matters }) catch _ {
+  case: Case = if options.ignore_case { :ignored } else { :matters }
+  finder = Finder(given, case, options.whole_words) catch _ {
     fail cli.invalid("concordance", "the phrases are too many to search for at once")
   }
 

@@ -135,6 +135,26 @@ test "the joiners are part of a word's spelling" with scenarios {
   })
 }
 
+test "a whole word may touch punctuation, but no letter, mark, number or joiner" with scenarios {
+  with_letters(() => {
+    write_file(
+      "a.txt",
+      "king's kings\nasking king2\nex-king\nking\u{ad}dom king\u{200c}s\nọkọ\u{300} ọkọ\nsir,and\n",
+    )
+    expect run_command("-w 3 --whole-words -p king -p ọkọ -p sir, a.txt") == printed([
+      "king (2 occurrences)",
+      "  a.txt:1     [king]'s ",
+      "  a.txt:3  ex-[king] ki",
+      "",
+      "ọkọ (1 occurrence)",
+      "  a.txt:5  kọ\u{300} [ọkọ] si",
+      "",
+      "sir, (1 occurrence)",
+      "  a.txt:6  kọ [sir,]and",
+    ])
+  })
+}
+
 test "a list of phrases that's missing or blank is refused" with scenarios {
   with_letters(() => {
     expect run_command("-p Sir -f list ann.txt")

@@ -37,6 +37,7 @@ data Request {
   list: List<Symbol>,
   width: Int,
   ignores_case: Bool,
+  needs_whole_words: Bool = false,
 }
 
 type Row { place: Text, before: List<Symbol>, rest: Text }
@@ -44,6 +45,10 @@ type Row { place: Text, before: List<Symbol>, rest: Text }
 fn Symbol.is_blank(self) -> Bool { @shown == " " or self is :no_break_space }
 fn Symbol.is_invisible(self) -> Bool { @shown == "" }
 fn Symbol.ends_line(self) -> Bool { self is :line_feed | :crlf | :lone_cr }
+
+fn Symbol.is_in_words(self) -> Bool {
+  not (@is_blank() or @is_invisible() or self is :no_width | :escape)
+}
 
 fn Symbol.searched(self, ignores_case: Bool) -> Str {
   if ignores_case { @small } else { @shown }
@@ -69,6 +74,10 @@ fn text_of(contents: [Symbol]) -> List<Symbol> {
 // A mark belongs to whatever is before it, unless that's `no_width`.
 fn is_inside_character(text: [Symbol], at: Int) -> Bool {
   0 < at < text.size and text[at] is :underline and text[at - 1] is not :no_width
+}
+
+fn is_inside_word(text: [Symbol], at: Int) -> Bool {
+  0 < at < text.size and text[at - 1].is_in_words() and text[at].is_in_words()
 }
 
 // Leaves one space between the words, none around them, and nothing invisible.
@@ -124,6 +133,10 @@ fn Request.rows_in(self, file: File, phrase: [Symbol]) -> List<Row> {
   var rows = List<Row>()
   for position in 0..text.size {
     var start = position, end = match_end(text, position, phrase, @ignores_case) else continue
+    if @needs_whole_words and (is_inside_word(text, start) or is_inside_word(text, end)) {
+      continue
+    }
+
     while is_inside_character(text, start) { start -= 1 }
     while is_inside_character(text, end) { end += 1 }
 
@@ -155,6 +168,7 @@ fn Request.group(self, phrase: [Symbol]) -> Text {
 
 fn Request.arguments(self) -> Text {
   var arguments = "-w {@width}{if @ignores_case { " -i" } else { "" }}"
+  if @needs_whole_words { arguments.add(" --whole-words") }
   if not @list.is_empty() { arguments.add(" -f list") }
   for typed in @typed { arguments.add(" -p '{written(typed)}'") }
   for file in @files { arguments.add(" {file.name}") }
@@ -197,6 +211,7 @@ test "the whole output matches the model" (
   listed: List<(Spelling, Ending)>,
   width: SmallWidth,
   ignores_case: Bool,
+  needs_whole_words: Bool,
 ) with scenarios {
   alphabet = [Symbol.s, drawn[0], drawn[1], drawn[2], :space]
   files = [("z", first_file), ("a", second_file)].map(((name, letters)) => {
@@ -213,6 +228,7 @@ test "the whole output matches the model" (
     }),
     width,
     ignores_case,
+    needs_whole_words,
   })
 }
 

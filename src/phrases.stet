@@ -3,6 +3,7 @@ import unicode
 import extra/multi_search
 import ./document
 import ./search_key { Case, SearchKey }
+import ./word_edges
 
 // A phrase in a Document's form, with single spaces between its words.
 pub type Phrase = Text where it.size > 0
@@ -33,6 +34,7 @@ pub data Found { index: Size, span: Span }
 pub type Finder {
   pub readonly phrases: List<Phrase>,
   pub readonly case: Case,
+  pub readonly needs_whole_words: Bool,
   keys: List<Text>,
   searcher: multi_search.Searcher,
 }
@@ -53,9 +55,11 @@ spec fn without_repeats(given: [Phrase], case: Case) -> [Phrase] {
   if is_repeat { earlier } else { earlier + [last] }
 }
 
-pub fn Finder.new(given: [Phrase], case: Case) -> Finder {
+pub fn Finder.new(given: [Phrase], case: Case, needs_whole_words: Bool = false) -> Finder {
   claim if succeeds {
-    result.phrases == without_repeats(given, case) and result.case == case
+    result.phrases == without_repeats(given, case)
+      and result.case == case
+      and result.needs_whole_words == needs_whole_words
   }
 
   var phrases = List<Phrase>(), keys = List<Text>(), seen = Set<Text>()
@@ -74,7 +78,7 @@ pub fn Finder.new(given: [Phrase], case: Case) -> Finder {
   // The searcher's own `ignore_case` only knows ASCII, so the keys are folded instead.
   searcher = multi_search.compile(keys.map(key => key.bytes), :overlapping, ignore_case: false)
     else fail TooManyPhrases {}
-  Finder { phrases, case, keys, searcher }
+  Finder { phrases, case, needs_whole_words, keys, searcher }
 }
 
 // The span has the phrase with this index, apart from the differences that a search ignores.
@@ -87,6 +91,11 @@ pub spec fn Finder.occurs(self, index: Int, text: Str, span: Span) -> Bool {
       phrase_key(@phrases[index], @case),
       @case,
     )
+    and not (@needs_whole_words and cuts_word(text, span))
+}
+
+spec fn cuts_word(text: Str, span: Span) -> Bool {
+  word_edges.is_inside_word(text, span.start) or word_edges.is_inside_word(text, span.end)
 }
 
 // The occurrences of any one phrase come in order of position, and none comes twice.
@@ -127,7 +136,9 @@ pub fn Finder.occurrences(self, text: Str) -> List<Found> {
   }
 
   // The way back to the text keeps each hit a match, keeps their order, and reaches every match.
-  prove every i, hit in hits { @occurs(all[i].index, text, all[i].span) } by {
+  prove every i, hit in hits {
+    @occurs(all[i].index, text, all[i].span) or cuts_word(text, all[i].span)
+  } by {
     search_key.found_is_match(key, @keys[hit.index], hit.span.start)
   }
 
@@ -143,6 +154,12 @@ pub fn Finder.occurrences(self, text: Str) -> List<Found> {
     if @search_misses_nothing(text) and @occurs(found.index, text, found.span) { all.has(found) }
   } by {
     search_key.match_is_found(key, @keys[found.index], found.span.start, found.span.end)
+  }
+
+  if @needs_whole_words {
+    all.retain(found => {
+      word_edges.is_edge(text, found.span.start) and word_edges.is_edge(text, found.span.end)
+    })
   }
 
   all

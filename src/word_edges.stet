@@ -1,0 +1,54 @@
+// Tells the places that are inside a word from those where a word can begin or end.
+import unicode
+
+// Letters, marks and numbers, and the two joiners.
+fn is_word_char(char: Char) -> Bool {
+  match unicode.category(char) {
+    :uppercase_letter | :lowercase_letter | :titlecase_letter => true
+    :modifier_letter | :other_letter => true
+    :nonspacing_mark | :spacing_mark | :enclosing_mark => true
+    :decimal_number | :letter_number | :other_number => true
+    else => char is '\u{200c}' | '\u{200d}'
+  }
+}
+
+// The code points on both sides of this offset are parts of a word.
+pub spec fn is_inside_word(text: Str, at: Int) -> Bool {
+  opaque
+  text.is_boundary(at)
+    and text[..at].chars.remaining().last() is some(before)
+    and text[at..].chars.remaining().first() is some(after)
+    and is_word_char(before)
+    and is_word_char(after)
+}
+
+pub fn is_edge(text: Str, at: Size) -> Bool {
+  require text.is_boundary(at)
+  claim result == not is_inside_word(text, at)
+
+  var earlier = text[..at], later = text[at..]
+  before = earlier.next_back() else return true
+  after = later.next_char() else return true
+  not (is_word_char(before) and is_word_char(after))
+}
+
+test is_edge {
+  "", 0              => true
+  "king", 0          => true
+  "king", 4          => true
+  "kings", 4         => false
+  "king's", 4        => true
+  "king2", 4         => false
+  "a_b", 1           => true
+  "ọ\u{300}", 3      => false
+  "king\u{200c}s", 4 => false
+  "公共", 3          => false
+}
+
+test "a word is made of Unicode's L, M and N, the joiners, and nothing else" {
+  for code in 0..=0x10ffff {
+    char = Char.of(u32(code)) else continue
+    is_listed = unicode.category(char).label.bytes[0] is 'L' | 'M' | 'N'
+    expect is_word_char(char) == (is_listed or code == 0x200c or code == 0x200d)
+  }
+}
