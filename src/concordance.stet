@@ -4,6 +4,7 @@ import ./display
 import ./document { Document }
 import ./excerpts { Excerpt, Width }
 import ./phrases { Finder, Found, Span }
+import ./tally { Count }
 
 part proofs/concordance
 
@@ -83,20 +84,25 @@ pub fn Concordance.add(edit self, take added: Document) {
   @documents.push(added)
 }
 
-// The number of lines that the first `count` groups take, with a blank line after each.
-spec fn lines_before(groups: [[Occurrence]], count: Int) -> Int {
-  require 0 <= count <= groups.size
+pub data Layout { width: Width, has_tally: Bool = false }
 
-  groups[..count].sum(group => group.size + 2)
+// The number of lines that the first `count` groups take, with a blank line after each.
+spec fn Concordance.lines_before(self, count: Int, layout: Layout) -> Int {
+  require 0 <= count <= @groups.size
+
+  @groups[..count].sum(group => @tally_of(group, layout).size + group.size + 2)
 }
 
-// Each group has a heading, and then a row for each occurrence. `number` counts from 0.
-spec fn Concordance.is_line(self, number: Int, line: [u8], width: Width) -> Bool {
+// Each group has a heading, any tally, and then a row for each occurrence. `number` counts from 0.
+spec fn Concordance.is_line(self, number: Int, line: [u8], layout: Layout) -> Bool {
   any index, group in @groups {
-    at = number - lines_before(@groups, index)
+    at = number - @lines_before(index, layout)
+    counts = @tally_of(group, layout)
     at == -1 and line == ""
       or at == 0 and line == @heading(index)
-      or 0 < at <= group.size and @shows(line, group[at - 1], width)
+      or 0 < at <= counts.size and line == tally_line(counts[at - 1])
+      or 0 < at - counts.size <= group.size
+        and @shows(line, group[at - counts.size - 1], layout.width)
   }
 }
 
@@ -120,27 +126,34 @@ spec fn is_spaced(line: [u8], left: [u8], right: [u8]) -> Bool {
 }
 
 // Passes each line of the output to `write`, without a line ending.
-pub fn Concordance.each_line<E>(self, width: Width, write: fn(Str) fails E) {
-  claim before emit(line, _) { @is_line(emit.calls.size, line, width) }
+pub fn Concordance.each_line<E>(self, layout: Layout, write: fn(Str) fails E) {
+  claim before emit(line, _) { @is_line(emit.calls.size, line, layout) }
   claim if succeeds {
-    emit.calls.size == max(lines_before(@groups, @groups.size) - 1, 0)
+    emit.calls.size == max(@lines_before(@groups.size, layout) - 1, 0)
   }
 
   claim before emit(line, _) { display.is_safe(line) }
 
   for index, group in @groups {
-    invariant emit.calls.size == max(lines_before(@groups, index) - 1, 0)
+    invariant emit.calls.size == max(@lines_before(index, layout) - 1, 0)
 
     if index > 0 { emit("", write) }
     emit(@heading(index), write)
 
+    counts = @tally_of(group, layout)
+    for at, count in counts {
+      invariant emit.calls.size == @lines_before(index, layout) + 1 + at
+
+      emit(tally_line(count), write)
+    }
+
     // The padding makes every phrase in the group start in the same column.
     place_columns = @widest_place(group)
-    before_columns = @widest_before(group, width)
+    before_columns = @widest_before(group, layout.width)
     for at, occurrence in group {
-      invariant emit.calls.size == lines_before(@groups, index) + 1 + at
+      invariant emit.calls.size == @lines_before(index, layout) + 1 + counts.size + at
 
-      emit(@row(occurrence, width, place_columns, before_columns), write)
+      emit(@row(occurrence, layout.width, place_columns, before_columns), write)
     }
   }
 }
@@ -159,6 +172,28 @@ fn Concordance.heading(self, index: Int) -> Text {
   proof { display.ascii_is_safe(" ({count})") }
 
   "{phrase} ({count})"
+}
+
+fn Concordance.tally_of(self, group: [Occurrence], layout: Layout) -> List<Count> {
+  claim if layout.has_tally {
+    result.sum(count => count.times) == group.size
+  } else {
+    result.is_empty()
+  }
+
+  claim every count in result { display.is_safe(count.form) }
+
+  if not layout.has_tally { return [] }
+
+  // What's in the brackets doesn't depend on the width.
+  tally.count_forms(group.map(occurrence => @excerpt(occurrence, 0).phrase))
+}
+
+fn tally_line(count: Count) -> Text {
+  claim result == "  = " + count.form + " (" + decimal_with_commas(count.times) + ")"
+  claim if display.is_safe(count.form) { display.is_safe(result) }
+
+  "  = {count.form} ({count.times.with_commas()})"
 }
 
 fn Concordance.row(

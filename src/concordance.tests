@@ -2,7 +2,7 @@ fn lines_of(typed: [Str], files: [(Str, Str)], width: Width) -> List<Text> {
   given = typed.map(each_typed => phrases.parse(each_typed) else panic("a blank phrase"))
   var concordance = Concordance(Finder(given, :matters)), lines = List<Text>()
   for (name, contents) in files { concordance.add(Document(name, contents)) }
-  concordance.each_line(width, line => lines.push(line))
+  concordance.each_line(Layout { width }, line => lines.push(line))
   lines
 }
 

@@ -1,7 +1,7 @@
 import cli
 import io
 import system
-import ./concordance { Concordance }
+import ./concordance { Concordance, Layout }
 import ./document { Document }
 import ./excerpts { Width }
 import ./input
@@ -17,6 +17,7 @@ data Options {
   width: Width = 30,             // columns of context on each side
   ignore_case: Bool,             // treat capital and small letters alike
   whole_words: Bool,             // let no match begin or end inside a word
+  tally: Bool,                   // show how often each form of a phrase was found
 }
 
 type Files = List<cli.File> where it.size > 0
@@ -30,16 +31,18 @@ Options is cli.Cli {
   phrase_files as "-f --phrase-file LIST",
   width as "-w --width N",
   ignore_case as "-i --ignore-case",
-  whole_words as "--whole-words"
+  whole_words as "--whole-words",
+  tally as "--tally"
 }
 
 fn main() -> u8 {
   // What's shown is the concordance that all the files on the command line were added to.
-  claim before output.show(shown, width) {
+  claim before output.show(shown, layout) {
     any cli.read<Options>(_, _, _, _, _) returned given {
-      width == given.width and any add_files(filled, files) returned true {
-        identical(files, given.files) and identical(filled, shown)
-      }
+      layout == Layout { width: given.width, has_tally: given.tally }
+        and any add_files(filled, files) returned true {
+          identical(files, given.files) and identical(filled, shown)
+        }
     }
   }
 
@@ -65,7 +68,8 @@ fn main() -> u8 {
   has_files = add_files(edit gathered, options.files)
   if not (has_lists and has_files) { return 1 }
 
-  output.show(gathered, options.width) catch e { return io.report(1, "concordance: {e}") }
+  layout = Layout { width: options.width, has_tally: options.tally }
+  output.show(gathered, layout) catch e { return io.report(1, "concordance: {e}") }
 
   0
 }

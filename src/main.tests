@@ -141,17 +141,45 @@ test "a whole word may touch punctuation, but no letter, mark, number or joiner"
       "a.txt",
       "king's kings\nasking king2\nex-king\nking\u{ad}dom king\u{200c}s\nọkọ\u{300} ọkọ\nsir,and\n",
     )
-    expect run_command("-w 3 --whole-words -p king -p ọkọ -p sir, a.txt") == printed([
+    expect run_command("-w 3 --whole-words --tally -p king -p ọkọ -p sir, a.txt") == printed([
       "king (2 occurrences)",
+      "  = king (2)",
       "  a.txt:1     [king]'s ",
       "  a.txt:3  ex-[king] ki",
       "",
       "ọkọ (1 occurrence)",
+      "  = ọkọ (1)",
       "  a.txt:5  kọ\u{300} [ọkọ] si",
       "",
       "sir, (1 occurrence)",
+      "  = sir, (1)",
       "  a.txt:6  kọ [sir,]and",
     ])
+  })
+}
+
+test "a tally counts the forms in every file, and keeps their case" with scenarios {
+  with_letters(() => {
+    write_file("cy.txt", "good \t\n faith")
+    expect run_command("-i --tally -w 0 -p 'ill will' -p 'GOOD FAITH' ben.txt ann.txt cy.txt")
+      == printed([
+        "ill will (0 occurrences)",
+        "",
+        "GOOD FAITH (3 occurrences)",
+        "  = good faith (2)",
+        "  = Good faith (1)",
+        "  ben.txt:1  [Good faith]",
+        "  ann.txt:2  [good faith]",
+        "  cy.txt:1   [good    faith]",
+      ])
+  })
+}
+
+test "a tally has commas for thousands, and all that's in the brackets" with scenarios {
+  with_letters(() => {
+    write_file("a", "q\u{303} " + "q ".repeat(1000))
+    expect run_command("--tally -w 0 -p q a").stdout.lines()[..4]
+      == ["q (1,001 occurrences)", "  = q (1,000)", "  = q\u{303} (1)", "  a:1  [q\u{303}]"]
   })
 }
 
@@ -344,6 +372,15 @@ test "longer output goes to the user's pager, all of it" with scenarios {
     expect run_on_terminal("-p x -w 0 a") == CommandResult {}
     expect Exec.calls.size == 1 and Exec.calls[0][2].ends_with("exec my-pager")
     expect Exec.stdin_of(0) == plain.stdout
+  })
+}
+
+test "a tally counts toward the length" with scenarios {
+  with_letters(() => {
+    write_file("a", "x\n".repeat(22))
+    Exec.register("sh", Script { steps: [:read_to_end] })
+    expect run_on_terminal("--tally -p x -w 0 a") == CommandResult {}
+    expect Exec.stdin_of(0) == run_command("--tally -p x -w 0 a").stdout
   })
 }
 

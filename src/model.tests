@@ -38,9 +38,10 @@ data Request {
   width: Int,
   ignores_case: Bool,
   needs_whole_words: Bool = false,
+  has_tally: Bool = false,
 }
 
-type Row { place: Text, before: List<Symbol>, rest: Text }
+type Row { place: Text, before: List<Symbol>, rest: Text, form: Text }
 
 fn Symbol.is_blank(self) -> Bool { @shown == " " or self is :no_break_space }
 fn Symbol.is_invisible(self) -> Bool { @shown == "" }
@@ -147,15 +148,44 @@ fn Request.rows_in(self, file: File, phrase: [Symbol]) -> List<Row> {
       place: "{file.name}:{text[..position].count(symbol => symbol.ends_line()) + 1}",
       before: copy text[first..start],
       rest: "[{show(text[start..end])}]{show(text[end..last])}",
+      form: form_of(text[start..end]),
     })
   }
 
   rows
 }
 
+fn form_of(bracketed: [Symbol]) -> Text {
+  var form = ""
+  for symbol in bracketed {
+    if not symbol.is_blank() {
+      form.add(symbol.shown)
+    } else if not form.ends_with(" ") {
+      form.add(" ")
+    }
+  }
+
+  form
+}
+
+fn tally_lines(forms: [Text]) -> Text {
+  var lines = ""
+  for times in reverse 1..=forms.size {
+    for at, form in forms {
+      if forms.find(form) == at and forms.count(other => other == form) == times {
+        lines.add("  = {form} ({times})\n")
+      }
+    }
+  }
+
+  lines
+}
+
 fn Request.group(self, phrase: [Symbol]) -> Text {
   rows = @files.flat_map(file => @rows_in(file, phrase))
   var lines = "{show(phrase)} ({rows.size} occurrence{if rows.size == 1 { "" } else { "s" }})\n"
+  if @has_tally { lines.add(tally_lines(rows.map(row => row.form))) }
+
   place_columns = rows.map(row => row.place.size).max() else 0
   before_columns = rows.map(row => columns(row.before)).max() else 0
   for row in rows {
@@ -169,6 +199,7 @@ fn Request.group(self, phrase: [Symbol]) -> Text {
 fn Request.arguments(self) -> Text {
   var arguments = "-w {@width}{if @ignores_case { " -i" } else { "" }}"
   if @needs_whole_words { arguments.add(" --whole-words") }
+  if @has_tally { arguments.add(" --tally") }
   if not @list.is_empty() { arguments.add(" -f list") }
   for typed in @typed { arguments.add(" -p '{written(typed)}'") }
   for file in @files { arguments.add(" {file.name}") }
@@ -212,6 +243,7 @@ test "the whole output matches the model" (
   width: SmallWidth,
   ignores_case: Bool,
   needs_whole_words: Bool,
+  has_tally: Bool,
 ) with scenarios {
   alphabet = [Symbol.s, drawn[0], drawn[1], drawn[2], :space]
   files = [("z", first_file), ("a", second_file)].map(((name, letters)) => {
@@ -229,6 +261,7 @@ test "the whole output matches the model" (
     width,
     ignores_case,
     needs_whole_words,
+    has_tally,
   })
 }
 

@@ -2,25 +2,24 @@
 import io
 import unicode
 import user
-import ./concordance { Concordance }
-import ./excerpts { Width }
+import ./concordance { Concordance, Layout }
 
 // The pager is sent each piece at once, so a line at a time would be slow.
 const piece_bytes = 65_536
 
-pub fn show(gathered: Concordance, width: Width) {
-  if is_too_long_for_terminal(gathered, width) {
-    page(gathered, width)
+pub fn show(gathered: Concordance, layout: Layout) {
+  if is_too_long_for_terminal(gathered, layout) {
+    page(gathered, layout)
   } else {
-    io.with_stdout(add => gathered.each_line(width, line => add("{line}\n")))
+    io.with_stdout(add => gathered.each_line(layout, line => add("{line}\n")))
   }
 }
 
 // This prints as usual if the user has turned the pager off.
-fn page(gathered: Concordance, width: Width) {
+fn page(gathered: Concordance, layout: Layout) {
   user.any_pager(add => {
     var piece = ""
-    gathered.each_line(width, line => {
+    gathered.each_line(layout, line => {
       piece.add("{line}\n")
       if piece.size >= piece_bytes {
         add(piece)
@@ -34,18 +33,18 @@ fn page(gathered: Concordance, width: Width) {
 
 // Only some pagers leave short output alone, so that's decided here. A terminal that doesn't know
 // its size gets the pager.
-fn is_too_long_for_terminal(gathered: Concordance, width: Width) -> Bool {
+fn is_too_long_for_terminal(gathered: Concordance, layout: Layout) -> Bool {
   if not Terminal.is_terminal(:output) { return false }
   :ok(columns, rows) = Terminal.size(:output) else return true
-  columns <= 0 or not fits(gathered, width, columns, rows)
+  columns <= 0 or not fits(gathered, layout, columns, rows)
 }
 
 type ScreenFull {}
 
 // Counts the rows that long lines wrap onto, and leaves one for the shell's prompt.
-fn fits(gathered: Concordance, width: Width, columns: Int, rows: Int) -> Bool {
+fn fits(gathered: Concordance, layout: Layout, columns: Int, rows: Int) -> Bool {
   var used = 0
-  gathered.each_line(width, line => {
+  gathered.each_line(layout, line => {
     used += rows_taken(line, columns)
     if used >= rows { fail ScreenFull {} }
   }) catch ScreenFull(_) {
