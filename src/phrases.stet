@@ -24,6 +24,9 @@ pub fn parse_list(contents: Str) -> List<Phrase> {
   document.split_lines(contents).filter_map(line => parse(line))
 }
 
+// A line of a table: a word, and other ways to spell it.
+pub data Entry { word: Phrase, spellings: List<Phrase> }
+
 // A range of bytes in a text.
 pub data Span { start: Size, end: Size } where start <= end
 

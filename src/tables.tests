@@ -1,0 +1,40 @@
+// Returns each entry as "WORD=SPELLING|SPELLING".
+fn entries_in(contents: Str) -> List<Text> {
+  parse(contents).map(entry => "{entry.word}={entry.spellings.join("|")}")
+}
+
+expect entries_in(each("", "\n", " \t\r\n\u{200b}\u{a0}\n")).is_empty()
+expect entries_in("the: ye, þe\r\n\nthe:y\rsir,: syr") == ["the=ye|þe", "the=y", "sir,=syr"]
+
+test "the first colon ends the word" {
+  expect entries_in("Majesty: Ma:tie, :") == ["Majesty=Ma:tie|:"]
+}
+
+test "the word and each spelling are read as a phrase is" {
+  expect entries_in("\u{feff} cafe\u{ad}\u{301}\u{a0}: caf \t e\u{301} ,\u{1b}[2J")
+    == ["café=caf é|\u{fffd}[2J"]
+}
+
+table Example    | line: Str             | fault: Fault {
+  only_word      | "the"                 | :no_colon
+  only_commas    | "the, ye"             | :no_colon
+  only_colon     | ":"                   | :blank_word
+  unseen_word    | " \u{ad}: ye"         | :blank_word
+  two_words      | "my self: myself"     | :space_in_word
+  no_break_space | "my\u{a0}self:myself" | :space_in_word
+  no_spelling    | "the:"                | :blank_spelling
+  first_comma    | "the: ,ye"            | :blank_spelling
+  last_comma     | "the: ye,"            | :blank_spelling
+  unseen         | "the: ye,\u{200b},þe" | :blank_spelling
+}
+
+test "each bad line is reported with its number, counting blank lines" {
+  (first, second) = (each(Example.all), each(Example.all))
+  _ = parse("{first.line}\r\n\r\ngood: goode\r{second.line}") catch refused {
+    expect refused.lines
+      == [BadLine { number: 1, fault: first.fault }, BadLine { number: 4, fault: second.fault }]
+    return
+  }
+
+  panic("the table wasn't refused")
+}
