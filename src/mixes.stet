@@ -1,0 +1,114 @@
+// Matches a phrase whose words may each be spelled in several ways. The mixes are far too many to
+// list, so it goes a word at a time. All the text here is in the form of a SearchKey.
+
+pub type Form = Text where it.size > 0
+
+// One of a phrase's words, and the spellings that the tables give it.
+pub data Word { typed: Form, spellings: List<Form> }
+
+spec fn is_form(word: Word, piece: [u8], may_respell: Bool) -> Bool {
+  piece == word.typed or may_respell and word.spellings.any(spelling => piece == spelling)
+}
+
+// `piece` has a form of each word, with a space between them. The flags say whether it begins and
+// ends at the edge of a word, as a spelling has to. Next to a space there's always an edge.
+pub spec fn is_mix(words: [Word], piece: [u8], begins_at_edge: Bool, ends_at_edge: Bool) -> Bool {
+  last = words.last() else return false
+  if words.size == 1 { return is_form(last, piece, begins_at_edge and ends_at_edge) }
+  any space in 0..piece.size {
+    piece[space] == ' '
+      and is_mix(words[..words.size - 1], piece[..space], begins_at_edge, true)
+      and is_form(last, piece[space + 1..], ends_at_edge)
+  }
+}
+
+// Returns the size of each mix that `text` begins with.
+pub fn sizes(words: [Word], text: [u8], begins_at_edge: Bool, ends_at_edge: Bool) -> List<Size> {
+  claim every size in result { size <= text.size }
+  claim every size in 0..=text.size {
+    result.has(size) == is_mix(words, text[..size], begins_at_edge, ends_at_edge)
+  }
+
+  // Mixes that reach the same place go on as one, so the work doesn't multiply with each word.
+  var ends = List<Size>()
+  for index, word in words {
+    may_end = ends_at_edge or index < words.size - 1
+    var next = List<Size>()
+    if index == 0 {
+      add_ends(edit next, word, text, 0, begins_at_edge and may_end)
+    }
+
+    for end in ends {
+      if text.get(end) == ' ' { add_ends(edit next, word, text, end + 1, may_end) }
+    }
+
+    if next.is_empty() { return [] }
+    ends = next
+  }
+
+  ends
+}
+
+// Adds the end of each form of `word` that's at `start`.
+fn add_ends(edit ends: List<Size>, word: Word, text: [u8], start: Size, may_respell: Bool) {
+  require start <= text.size
+  claim every end: Size {
+    ends.has(end)
+      == ((old ends).has(end)
+        or start <= end <= text.size and is_form(word, text[start..end], may_respell))
+  }
+
+  rest = text[start..]
+  if rest.starts_with(word.typed) { ends.push_unique(start + word.typed.size) }
+  if not may_respell { return }
+  for spelling in word.spellings {
+    if rest.starts_with(spelling) { ends.push_unique(start + spelling.size) }
+  }
+}
+
+// What to search for, to learn where a mix may begin. Each mix has one of the needles, ending from
+// `nearest` to `farthest` bytes after its own start.
+pub data Clue { needles: List<Form>, nearest: Size, farthest: Size }
+
+pub spec fn Clue.is_in(self, piece: [u8]) -> Bool {
+  any needle in @needles {
+    any end in @nearest..=@farthest { appears_at(piece, needle, end - needle.size) }
+  }
+}
+
+pub spec fn Clue.is_in_every_mix(self, words: [Word]) -> Bool {
+  opaque
+  every piece: List<u8> {
+    if is_mix(words, piece, true, true) { @is_in(piece) }
+  }
+}
+
+// The needles are the forms of one word. A long one is likely to be rare, where "the" would turn up
+// all over the text, for every phrase that has it.
+pub fn Clue.new(words: [Word]) -> Clue {
+  require words.size > 0
+  claim result.is_in_every_mix(words)
+
+  chosen = words.find_max_by(word => word.shortest()) else panic("there's a word")
+  Clue {
+    needles: [words[chosen].typed] + words[chosen].spellings,
+    nearest: words[..=chosen].sum(word => word.shortest()) + chosen,
+    farthest: words[..=chosen].sum(word => word.longest()) + chosen,
+  }
+}
+
+fn Word.shortest(self) -> Size {
+  claim result <= @typed.size and every spelling in @spellings { result <= spelling.size }
+
+  var size = @typed.size
+  for spelling in @spellings { size = min(size, spelling.size) }
+  size
+}
+
+fn Word.longest(self) -> Size {
+  claim result >= @typed.size and every spelling in @spellings { result >= spelling.size }
+
+  var size = @typed.size
+  for spelling in @spellings { size = max(size, spelling.size) }
+  size
+}

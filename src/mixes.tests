@@ -1,0 +1,45 @@
+// Reads words such as "the/ye", where the first form is the one that was typed.
+fn words_of(given: [Str]) -> List<Word> {
+  given.map(forms => {
+    all = forms.split('/').map(form => Form.of(form) else panic("a blank form"))
+    Word { typed: all[0], spellings: copy all[1..] }
+  })
+}
+
+fn mixes_in(text: Str, given: [Str], begins_at_edge: Bool, ends_at_edge: Bool) -> List<Text> {
+  sizes(words_of(given), text, begins_at_edge, ends_at_edge).sorted().map(size => "{text[..size]}")
+}
+
+test "each word may be as typed or in any spelling" {
+  text = "{each("the", "ye", "þe")} {each("commonwealth", "common wealth")}"
+  expect mixes_in(text, ["the/ye/þe", "commonwealth/common wealth"], true, true) == [text]
+}
+
+test "a word can't be left out, or joined to the next" {
+  expect mixes_in(each("ye", "good", "yegood", "ye-good"), ["the/ye", "good"], true, true)
+    .is_empty()
+}
+
+test "mixes that end in different places are all found, once each" {
+  expect mixes_in("so so so so so", ["so/so so", "so/so so"], true, true)
+    == ["so so", "so so so", "so so so so"]
+}
+
+test "only the first and last words need an edge, and only if they're respelled" {
+  words = ["a/x", "b/y", "c/z"]
+  expect mixes_in("a y c", words, false, false) == ["a y c"]
+  expect mixes_in("x y c", words, true, false) == ["x y c"]
+  expect mixes_in("a y z", words, false, true) == ["a y z"]
+  expect mixes_in("x y c", words, false, true).is_empty()
+  expect mixes_in("a y z", words, true, false).is_empty()
+}
+
+test "one respelled word needs both edges, unless it's also as typed" {
+  (begins_at_edge, ends_at_edge) = each((false, false), (false, true), (true, false))
+  expect mixes_in("goode", ["good/goode/good"], begins_at_edge, ends_at_edge) == ["good"]
+}
+
+test "the clue is the word whose shortest form is longest" {
+  expect Clue(words_of(["the/ye", "common/comon/commone", "good/goodliness"]))
+    == Clue { needles: ["common", "comon", "commone"], nearest: 8, farthest: 11 }
+}
