@@ -21,10 +21,10 @@ pub type Concordance {
     every occurrence in group { is_real(occurrence, index, @finder, @documents) }
   }
 
-  // They're in order of document and then position, and none is listed twice.
+  // They're in order of document and then position, and none repeats or lies within another.
   claim every group in @groups { is_in_order(group) }
 
-  // Every occurrence is listed, unless the library's search missed it.
+  // Every occurrence is listed or lies within one that is, unless the library's search missed it.
   claim every document_index, source in @documents {
     has_all_in(@groups, @finder, source, document_index)
   }
@@ -38,7 +38,7 @@ spec fn is_real(occurrence: Occurrence, index: Int, finder: Finder, documents: [
 
 spec fn is_before(a: Occurrence, b: Occurrence) -> Bool {
   a.document_index < b.document_index
-    or a.document_index == b.document_index and a.span.start < b.span.start
+    or a.document_index == b.document_index and a.span.is_before(b.span)
 }
 
 spec fn is_in_order(group: [Occurrence]) -> Bool {
@@ -55,8 +55,9 @@ spec fn has_all_in(
 ) -> Bool {
   not finder.search_misses_nothing(source.text) or every found: Found {
     if finder.occurs(found.index, source.text, found.span) {
-      found.index < groups.size
-        and groups[found.index].has(Occurrence { document_index, span: found.span })
+      found.index < groups.size and any outer in groups[found.index] {
+        outer.document_index == document_index and found.span.is_within(outer.span)
+      }
     }
   }
 }

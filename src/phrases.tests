@@ -1,3 +1,5 @@
+import ./tables
+
 fn finder_of(typed: [Str], case: Case) -> Finder {
   Finder(typed.map(each_typed => parse(each_typed) else panic("a blank phrase")), case)
 }
@@ -88,6 +90,58 @@ test "ignoring case doesn't ignore an accent that only one case composes with" {
 test "positions are right where folding changes a letter's size" {
   // The long s folds from two bytes to one, and Ⱥ from two to three.
   expect found_in("ſoſ Ⱥ Ⱥ sos", ["sos", "ⱥ ⱥ"], :ignored) == ["0@0:ſoſ", "0@12:sos", "1@6:Ⱥ Ⱥ"]
+}
+
+// Returns each occurrence of one phrase as "START:TEXT".
+fn respelled_in(
+  text: Str,
+  typed: Str,
+  contents: Str,
+  case: Case = :matters,
+  needs_whole_words: Bool = false,
+) -> List<Text> {
+  phrase = parse(typed) else panic("a blank phrase")
+  all = Finder([phrase], case, needs_whole_words, tables.parse(contents)).occurrences(text)
+  all.map(found => "{found.span.start}:{text[found.span.start..found.span.end]}")
+}
+
+test "lines for a word add up, but work one way and don't chain" {
+  contents = "the: ye\nye: yee\nthe: þe"
+  expect respelled_in("the ye yee þe", "the", contents) == ["0:the", "4:ye", "11:þe"]
+  expect respelled_in("the ye yee þe", "ye", contents) == ["4:ye", "7:yee"]
+}
+
+test "a word is looked up with its punctuation, and with its case unless that's ignored" {
+  expect respelled_in("syr, syr", "sir,", "sir: syr").is_empty()
+  expect respelled_in("syr, syr", "sir,", "sir,: syr") == ["0:syr", "5:syr"]
+  expect respelled_in("Ye ye", "The", "the: ye").is_empty()
+  expect respelled_in("Ye ye", "Sır", "SIR: YE", :ignored) == ["0:Ye", "3:ye"]
+}
+
+test "a spelling isn't found inside a word, but a word as typed still is" {
+  text = "bathe goode, eye good, ye goods, ye goodes"
+  expect respelled_in(text, "the good", "the: ye\ngood: goode")
+    == ["2:the goode", "23:ye good", "33:ye good"]
+  expect respelled_in(text, "the good", "the: ye\ngood: goode", needs_whole_words: true).is_empty()
+}
+
+test "a match within another isn't listed, but one that only overlaps is" {
+  expect respelled_in("a b c", "b", "b: a b c") == ["0:a b c"]
+  expect respelled_in("a b c", "b", "b: a b, b c") == ["0:a b", "2:b c"]
+}
+
+test "an outer match that isn't whole words doesn't hide one that is" {
+  contents = "so: a so b"
+  expect respelled_in("a so b so sox", "so so", contents) == ["0:a so b so", "7:so so"]
+  expect respelled_in("ab-a x", "b-a x", "b-a: a") == ["1:b-a x"]
+  expect respelled_in("ab-a x", "b-a x", "b-a: a", needs_whole_words: true) == ["3:a x"]
+}
+
+test "phrases that are found by the same word are all listed" {
+  given = parse_list("common good\nthe common\ncommon")
+  finder = Finder(given, :matters, entries: tables.parse("common: comon, comon"))
+  expect finder.occurrences("the comon good").map(found => (found.index, found.span.start))
+    == [(0, 4), (1, 0), (2, 4)]
 }
 
 test "a phrase that's given twice is kept once" {
