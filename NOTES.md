@@ -10,8 +10,8 @@ None.
 2. Occurrences come in order of phrase and then position, each with its own file and line.
 3. The context on each side is the text that's really there, and is never wider than I asked.
 4. No character is ever cut in two, and the phrase itself is never trimmed.
-5. Each occurrence takes one line: line breaks are shown as spaces, and nothing in a file, a table or
-   their names can garble my terminal.
+5. Each occurrence takes one line: line breaks are shown as spaces, and nothing in a file, a table
+   or their names can garble my terminal.
 6. I never get a concordance that silently leaves out one of my files.
 7. Putting any of the invisible characters that README.md lists inside a line of a file or inside a
    phrase never changes the concordance.

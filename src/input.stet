@@ -1,4 +1,4 @@
-// Reads a file to search or a list of phrases, and refuses one that isn't text.
+// Reads a file to search, a list of phrases or a table, and refuses one that isn't text.
 import io
 
 // UTF-16 with no byte-order mark can be valid UTF-8, but each ASCII character has a NUL byte.

@@ -6,14 +6,16 @@ import ./document { Document }
 import ./excerpts { Width }
 import ./input
 import ./output
-import ./phrases { Finder, Phrase }
+import ./phrases { Entry, Finder, Phrase }
 import ./search_key { Case }
+import ./tables { BadTable }
 
 // Lists every occurrence of each phrase in UTF-8 text files, in the middle of its context.
 data Options {
   files: Files,
   phrases: List<Text>,           // a phrase to find
   phrase_files: List<cli.File>,  // a list of phrases, with one on each line
+  tables: List<cli.File>,        // a table of spellings, with lines such as "the: ye, þe"
   width: Width = 30,             // columns of context on each side
   ignore_case: Bool,             // treat capital and small letters alike
   whole_words: Bool,             // let no match begin or end inside a word
@@ -29,6 +31,7 @@ Options is cli.Cli {
   files as "FILE",
   phrases as "-p --phrase PHRASE",
   phrase_files as "-f --phrase-file LIST",
+  tables as "-s --spellings TABLE",
   width as "-w --width N",
   ignore_case as "-i --ignore-case",
   whole_words as "--whole-words",
@@ -46,10 +49,12 @@ fn main() -> u8 {
     }
   }
 
-  // Nothing is shown unless every list was read too, and no file or list had a NUL byte.
+  // Nothing is shown unless every list and table was read too, and nothing that was read had a NUL
+  // byte.
   claim before output.show(_, _) {
     any cli.read<Options>(_, _, _, _, _) returned given {
       any add_lists(_, lists) returned true { identical(lists, given.phrase_files) }
+        and any add_tables(_, named) returned true { identical(named, given.tables) }
     }
   }
 
@@ -61,12 +66,13 @@ fn main() -> u8 {
   claim never uses files except [input.read, io.stat, io.is_same_file, output.page]
 
   options = cli.read<Options>("concordance") catch e { return cli.report(e) }
-  (finder, has_lists) = make_finder(options) catch e { return cli.report(e) }
+  (finder, is_complete) = make_finder(options) catch e { return cli.report(e) }
 
-  // The files are tried even if a list was refused, so that one run names all that need mending.
+  // The files are tried even if a list or a table was refused, so that one run names all that need
+  // mending.
   var gathered = Concordance(finder)
   has_files = add_files(edit gathered, options.files)
-  if not (has_lists and has_files) { return 1 }
+  if not (is_complete and has_files) { return 1 }
 
   layout = Layout { width: options.width, has_tally: options.tally }
   output.show(gathered, layout) catch e { return io.report(1, "concordance: {e}") }
@@ -74,7 +80,7 @@ fn main() -> u8 {
   0
 }
 
-// Also returns whether every list could be read. If not, the finder lacks some phrases.
+// Also returns whether every list and table could be used. If not, the finder lacks something.
 fn make_finder(options: Options) -> (Finder, Bool) {
   var given = options.phrases.map(typed => phrase_argument(typed))
   has_lists = add_lists(edit given, options.phrase_files)
@@ -82,12 +88,15 @@ fn make_finder(options: Options) -> (Finder, Bool) {
     fail cli.invalid("concordance", "give at least one phrase, with --phrase or --phrase-file")
   }
 
+  var entries = List<Entry>()
+  has_tables = add_tables(edit entries, options.tables)
+
   case: Case = if options.ignore_case { :ignored } else { :matters }
-  finder = Finder(given, case, options.whole_words) catch _ {
+  finder = Finder(given, case, options.whole_words, entries) catch _ {
     fail cli.invalid("concordance", "the phrases are too many to search for at once")
   }
 
-  (finder, has_lists)
+  (finder, has_lists and has_tables)
 }
 
 // Reports each list that can't be read, and returns false if there was one.
@@ -107,6 +116,36 @@ fn add_lists(edit given: List<Phrase>, lists: [cli.File]) -> Bool {
   for list in lists {
     given.append(phrases.parse_list(input.read(list.path()))) catch e {
       Log.line("concordance: {e}")
+      has_all = false
+    }
+  }
+
+  has_all
+}
+
+// Reports each table that can't be read and each bad line, and returns false if there was one.
+fn add_tables(edit entries: List<Entry>, named: [cli.File]) -> Bool {
+  claim result == (input.read never failed and tables.parse never failed)
+  claim if result {
+    every io.read(_, _) returned bytes { not bytes.has(0) }
+  }
+
+  // Each table is tried once, in order.
+  claim input.read.calls.size == named.size
+  claim before input.read(path) {
+    input.read.calls.size < named.size and path == named[input.read.calls.size].path()
+  }
+
+  var has_all = true
+  for file in named {
+    entries.append(tables.parse(input.read(file.path()))) catch e {
+      match e {
+        BadTable(refused) => for line in refused.lines {
+          Log.line("concordance: {line.message(file.path().display())}")
+        }
+        else => Log.line("concordance: {e}")
+      }
+
       has_all = false
     }
   }

@@ -12,6 +12,10 @@ pub table Fault  | message: LogLine {
 // `number` counts from 1.
 pub data BadLine { number: Int, fault: Fault }
 
+pub fn BadLine.message(self, table_name: Str) -> LogLine {
+  "{table_name}: line {@number}: {@fault.message}"
+}
+
 pub data BadTable { lines: List<BadLine> }
 
 // Reads an entry from each line that isn't blank, or else fails with all of the bad lines.
