@@ -30,6 +30,8 @@ table Symbol      | written: Str     | shown: Str | small: Str | columns: Int {
 
 data File { name: Text, contents: List<Symbol> }
 
+data TableLine { word: List<Symbol>, spellings: List<List<Symbol>> }
+
 // `typed` has the phrases for -p, and `list` is the file for -f.
 data Request {
   files: List<File>,
@@ -39,6 +41,7 @@ data Request {
   ignores_case: Bool,
   needs_whole_words: Bool = false,
   has_tally: Bool = false,
+  tables: List<List<TableLine>> = [],
 }
 
 type Row { place: Text, before: List<Symbol>, rest: Text, form: Text }
@@ -94,6 +97,10 @@ fn phrase_of(typed: [Symbol]) -> List<Symbol> {
   phrase
 }
 
+fn Request.are_alike(self, one: [Symbol], other: [Symbol]) -> Bool {
+  match_end(one, 0, other, @ignores_case) == one.size
+}
+
 // Returns the phrases in the order given, without blanks or repeats.
 fn Request.phrases(self) -> List<List<Symbol>> {
   var given = copy @typed
@@ -105,7 +112,7 @@ fn Request.phrases(self) -> List<List<Symbol>> {
   var phrases = List<List<Symbol>>()
   for typed in given {
     phrase = phrase_of(typed)
-    is_repeat = phrases.any(earlier => match_end(phrase, 0, earlier, @ignores_case) == phrase.size)
+    is_repeat = phrases.any(earlier => @are_alike(phrase, earlier))
     if not phrase.is_empty() and not is_repeat { phrases.push(phrase) }
   }
 
@@ -129,15 +136,44 @@ fn match_end(text: [Symbol], start: Int, phrase: [Symbol], ignores_case: Bool) -
   at
 }
 
+fn Request.spellings_of(self, word: [Symbol]) -> List<List<Symbol>> {
+  lines = @tables.flat_map(lines => lines).filter(line => @are_alike(phrase_of(line.word), word))
+  lines.flat_map(line => line.spellings.map(spelling => phrase_of(spelling)))
+}
+
+// Tries every mix in turn, and returns where each one that occurs at `start` ends.
+fn Request.mix_ends(self, text: [Symbol], start: Int, phrase: [Symbol]) -> List<Int> {
+  space = phrase.find(:space) else phrase.size
+  var ends = List<Int>()
+  if match_end(text, start, phrase[..space], @ignores_case) is some(end) { ends.push(end) }
+  for spelling in @spellings_of(phrase[..space]) {
+    end = match_end(text, start, spelling, @ignores_case) else continue
+    if not is_inside_word(text, start) and not is_inside_word(text, end) { ends.push(end) }
+  }
+
+  if space == phrase.size { return ends }
+  next_starts = ends.filter_map(end => match_end(text, end, [:space], @ignores_case))
+  next_starts.flat_map(next => @mix_ends(text, next, phrase[space + 1..]))
+}
+
+// Returns the start and end of each match that doesn't lie within another.
+fn Request.matches(self, text: [Symbol], phrase: [Symbol]) -> List<(Int, Int)> {
+  var all = List<(Int, Int)>()
+  for start in 0..text.size {
+    for end in @mix_ends(text, start, phrase) {
+      cuts_word = is_inside_word(text, start) or is_inside_word(text, end)
+      if not (@needs_whole_words and cuts_word) { all.push_unique((start, end)) }
+    }
+  }
+
+  all.filter(inner => all.count(outer => outer.0 <= inner.0 and inner.1 <= outer.1) == 1)
+}
+
 fn Request.rows_in(self, file: File, phrase: [Symbol]) -> List<Row> {
   text = text_of(file.contents)
   var rows = List<Row>()
-  for position in 0..text.size {
-    var start = position, end = match_end(text, position, phrase, @ignores_case) else continue
-    if @needs_whole_words and (is_inside_word(text, start) or is_inside_word(text, end)) {
-      continue
-    }
-
+  for (position, last_position) in @matches(text, phrase) {
+    var start = position, end = last_position
     while is_inside_character(text, start) { start -= 1 }
     while is_inside_character(text, end) { end += 1 }
 
@@ -201,9 +237,14 @@ fn Request.arguments(self) -> Text {
   if @needs_whole_words { arguments.add(" --whole-words") }
   if @has_tally { arguments.add(" --tally") }
   if not @list.is_empty() { arguments.add(" -f list") }
+  for number in 0..@tables.size { arguments.add(" -s table{number}") }
   for typed in @typed { arguments.add(" -p '{written(typed)}'") }
   for file in @files { arguments.add(" {file.name}") }
   arguments
+}
+
+fn TableLine.text(self) -> Text {
+  "{written(@word)}:{@spellings.map(spelling => written(spelling)).join(",")}\n"
 }
 
 fn expect_model_output(request: Request) {
@@ -211,6 +252,9 @@ fn expect_model_output(request: Request) {
   scenarios.run(main.main, autostart: false, () => {
     write_file("list", written(request.list))
     for file in request.files { write_file(file.name, written(file.contents)) }
+    for number, lines in request.tables {
+      write_file("table{number}", lines.map(line => line.text()).join(""))
+    }
 
     outcome = run_command(request.arguments())
     if phrases.is_empty() or request.typed.any(typed => phrase_of(typed).is_empty()) {
@@ -263,6 +307,57 @@ test "the whole output matches the model" (
     needs_whole_words,
     has_tally,
   })
+}
+
+// Phrases, tables and files are all made of a few short words, so that mixes often match and nest.
+type WordNumber = Int where 0 <= it < 6
+type Words = List<WordNumber> where 1 <= it.size <= 3
+type Spellings = List<Words> where 1 <= it.size <= 3
+type Phrases = List<Words> where 1 <= it.size <= 4
+type TableLines = List<(WordNumber, Spellings)> where it.size <= 6
+type Gap = Int where 0 <= it < 5
+
+test "the output with tables of spellings matches the model" (
+  drawn: [Symbol; 3],
+  file: List<(WordNumber, Gap)>,
+  typed: Phrases,
+  drawn_tables: [TableLines; 2],
+  ignores_case: Bool,
+  needs_whole_words: Bool,
+) with scenarios {
+  // These make only good lines. tables.tests and spellings.tests have the bad ones.
+  letters = drawn.map(symbol => {
+    if symbol.is_blank() or symbol.is_invisible() { Symbol.escape } else { symbol }
+  })
+
+  words: List<List<Symbol>> = [
+    [:s],
+    [:capital_s],
+    [letters[0]],
+    [:s, letters[0]],
+    [letters[1], :s],
+    [:s, letters[1], :s],
+  ]
+  gaps: List<List<Symbol>> = [[:space], [:space], [:crlf, :tab], [], [drawn[2]]]
+  tables = drawn_tables.map(lines => lines.map(((number, spellings)) => TableLine {
+    word: words[number],
+    spellings: spellings.map(numbers => spelled(words, numbers)),
+  }))
+
+  expect_model_output(Request {
+    files: [File { name: "a", contents: file.flat_map(((word, gap)) => words[word] + gaps[gap]) }],
+    typed: typed.map(numbers => spelled(words, numbers)),
+    list: [],
+    width: 2,
+    ignores_case,
+    needs_whole_words,
+    has_tally: true,
+    tables,
+  })
+}
+
+fn spelled(words: [List<Symbol>], numbers: Words) -> List<Symbol> {
+  numbers.flat_map(number => words[number] + [Symbol.space])
 }
 
 // Drawn files seldom have a rare pair at their very start or end, so this tries them all.
