@@ -309,17 +309,20 @@ test "the whole output matches the model" (
   })
 }
 
-// Phrases, tables and files are all made of a few short words, so that mixes often match and nest.
-type WordNumber = Int where 0 <= it < 6
+// Phrases and tables are made of a few short words, so that matches often overlap and nest.
+type WordNumber = Int where 0 <= it < 5
 type Words = List<WordNumber> where 1 <= it.size <= 3
 type Spellings = List<Words> where 1 <= it.size <= 3
 type Phrases = List<Words> where 1 <= it.size <= 4
 type TableLines = List<(WordNumber, Spellings)> where it.size <= 6
-type Gap = Int where 0 <= it < 5
+type Gap = Int where 0 <= it < 6
+
+// A mix of one phrase, to put in the file. It picks a form for each word, and what comes after it.
+data Mix { phrase: u8, picks: [(u8, Gap); 3] }
 
 test "the output with tables of spellings matches the model" (
   drawn: [Symbol; 3],
-  file: List<(WordNumber, Gap)>,
+  mixes: List<Mix>,
   typed: Phrases,
   drawn_tables: [TableLines; 2],
   ignores_case: Bool,
@@ -330,22 +333,15 @@ test "the output with tables of spellings matches the model" (
     if symbol.is_blank() or symbol.is_invisible() { Symbol.escape } else { symbol }
   })
 
-  words: List<List<Symbol>> = [
-    [:s],
-    [:capital_s],
-    [letters[0]],
-    [:s, letters[0]],
-    [letters[1], :s],
-    [:s, letters[1], :s],
-  ]
-  gaps: List<List<Symbol>> = [[:space], [:space], [:crlf, :tab], [], [drawn[2]]]
+  words: List<List<Symbol>> = [[:s], [:capital_s], [letters[0]], [:s, letters[0]], [letters[1], :s]]
+  gaps: List<List<Symbol>> = [[:space], [:space], [:space], [:crlf, :tab], [], [drawn[2]]]
   tables = drawn_tables.map(lines => lines.map(((number, spellings)) => TableLine {
     word: words[number],
     spellings: spellings.map(numbers => spelled(words, numbers)),
   }))
 
-  expect_model_output(Request {
-    files: [File { name: "a", contents: file.flat_map(((word, gap)) => words[word] + gaps[gap]) }],
+  var request = Request {
+    files: [],
     typed: typed.map(numbers => spelled(words, numbers)),
     list: [],
     width: 2,
@@ -353,7 +349,19 @@ test "the output with tables of spellings matches the model" (
     needs_whole_words,
     has_tally: true,
     tables,
-  })
+  }
+
+  var contents = List<Symbol>()
+  for mix in mixes {
+    for at, number in typed[Int(mix.phrase) % typed.size] {
+      (pick, gap) = mix.picks[at]
+      forms = [words[number]] + request.spellings_of(words[number])
+      contents.append(forms[Int(pick) % forms.size] + gaps[gap])
+    }
+  }
+
+  request.files.push(File { name: "a", contents })
+  expect_model_output(request)
 }
 
 fn spelled(words: [List<Symbol>], numbers: Words) -> List<Symbol> {

@@ -126,7 +126,7 @@ test "a spelling isn't found inside a word, but a word as typed still is" {
 }
 
 test "a match within another isn't listed, but one that only overlaps is" {
-  expect respelled_in("a b c", "b", "b: a b c") == ["0:a b c"]
+  expect respelled_in("a b c", "b", each("b: a b c, a b", "b: a b, a b c")) == ["0:a b c"]
   expect respelled_in("a b c", "b", "b: a b, b c") == ["0:a b", "2:b c"]
 }
 
