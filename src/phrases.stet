@@ -270,9 +270,14 @@ fn Finder.outer_hits(
 fn Finder.farthest_end(self, index: Size, start: Size, text: Str, key: SearchKey) -> Size? {
   words = @patterns[index].words
   rest = key.text.bytes[start..]
-  var farthest: Size? = none
+
+  // This is only a shortcut, for the usual search, where edges don't matter.
+  if words is [whole] and whole.spellings.is_empty() and not @needs_whole_words {
+    return if rest.starts_with(whole.typed) { start + whole.typed.size } else { none }
+  }
 
   // Edges take longer to look up, so that waits until there's a mix which may need them.
+  var farthest: Size? = none
   for size in mixes.sizes(words, rest, true, true) {
     begins_at_edge = word_edges.is_edge(text, key.original_offset(start))
     ends_at_edge = word_edges.is_edge(text, key.original_offset(start + size))
@@ -284,31 +289,28 @@ fn Finder.farthest_end(self, index: Size, start: Size, text: Str, key: SearchKey
   farthest
 }
 
-// Returns, for each phrase, the places in `key` where one of its needles ends. The library only
+// Returns the places in `key` where a needle ends, by the index of its phrase. The library only
 // tests its overlapping search, so their order is checked here, which lets the proofs rely on it.
-fn Finder.search(self, key: Str) -> List<List<Size>> {
-  claim result.size == @patterns.size
-  claim every ends in result {
+fn Finder.search(self, key: Str) -> Map<Size, List<Size>> {
+  claim every _, ends in result {
     ends.is_sorted() and every end in ends { end <= key.size }
   }
 
   // It takes too many steps to try on a longer key.
   tested claim if key.size <= 40 { @has_every_needle(result, key) }
 
-  var ends = List.filled(@patterns.size, List<Size>()), latest = 0
+  var ends = Map<Size, List<Size>>(), latest = 0
   @searcher.each_end(key.bytes, (end, needle) => {
     if not (latest <= end <= key.size) { panic("the search gave a match that's out of order") }
     latest = end
-    ends[@owners[needle]].push(end)
+    ends.get_or_insert(@owners[needle], []).push(end)
   })
 
   ends
 }
 
-spec fn Finder.has_every_needle(self, ends: [[Size]], key: [u8]) -> Bool {
-  every index, pattern in @patterns {
-    index < ends.size and has_needles(ends[index], pattern.clue, key)
-  }
+spec fn Finder.has_every_needle(self, ends: Map<Size, List<Size>>, key: [u8]) -> Bool {
+  every index, pattern in @patterns { has_needles(ends.get(index) else [], pattern.clue, key) }
 }
 
 spec fn has_needles(ends: [Size], clue: Clue, key: [u8]) -> Bool {

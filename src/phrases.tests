@@ -140,8 +140,8 @@ test "an outer match that isn't whole words doesn't hide one that is" {
 test "phrases that are found by the same word are all listed" {
   given = parse_list("common good\nthe common\ncommon")
   finder = Finder(given, :matters, entries: tables.parse("common: comon, comon"))
-  expect finder.occurrences("the comon good").map(found => (found.index, found.span.start))
-    == [(0, 4), (1, 0), (2, 4)]
+  all = finder.occurrences("the comon good")
+  expect all.map(found => (found.index, found.span.start)).sorted() == [(0, 4), (1, 0), (2, 4)]
 }
 
 test "a phrase that's given twice is kept once" {
