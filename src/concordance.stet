@@ -53,6 +53,7 @@ spec fn has_all_in(
   source: Document,
   document_index: Size,
 ) -> Bool {
+  opaque
   not finder.search_misses_nothing(source.text) or every found: Found {
     if finder.occurs(found.index, source.text, found.span) {
       found.index < groups.size and any outer in groups[found.index] {
@@ -80,6 +81,22 @@ pub fn Concordance.add(edit self, take added: Document) {
     }
 
     @groups[found.index].push(Occurrence { document_index, span: found.span })
+  }
+
+  proof {
+    prove every index, group in @groups {
+      every earlier in (old @groups)[index] { group.has(earlier) }
+    }
+
+    prove every earlier_index, source in @documents {
+      has_all_in(@groups, @finder, source, earlier_index)
+    }
+
+    prove every found in all {
+      @groups[found.index].has(Occurrence { document_index, span: found.span })
+    }
+
+    prove has_all_in(@groups, @finder, added, document_index)
   }
 
   @documents.push(added)
@@ -194,7 +211,15 @@ fn tally_line(count: Count) -> Text {
   claim result == "  = " + count.form + " (" + decimal_with_commas(count.times) + ")"
   claim if display.is_safe(count.form) { display.is_safe(result) }
 
-  "  = {count.form} ({count.times.with_commas()})"
+  times = count.times.with_commas()
+  proof if display.is_safe(count.form) {
+    display.ascii_is_safe("  = ")
+    display.ascii_is_safe(" ({times})")
+    display.joined_is_safe("  = ", count.form)
+    display.joined_is_safe("  = " + count.form, " ({times})")
+  }
+
+  "  = {count.form} ({times})"
 }
 
 fn Concordance.row(

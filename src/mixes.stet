@@ -1,5 +1,6 @@
 // Matches a phrase whose words may each be spelled in several ways. The mixes are far too many to
 // list, so it goes a word at a time. All the text here is in the form of a SearchKey.
+part proofs/mixes
 
 pub type Form = Text where it.size > 0
 
@@ -32,17 +33,45 @@ pub fn sizes(words: [Word], text: [u8], begins_at_edge: Bool, ends_at_edge: Bool
   // Mixes that reach the same place go on as one, so the work doesn't multiply with each word.
   var ends = List<Size>()
   for index, word in words {
+    invariant every size in ends { size <= text.size }
+    invariant every size in 0..=text.size {
+      ends.has(size)
+        == is_mix(words[..index], text[..size], begins_at_edge, ends_at_edge or index < words.size)
+    }
+
     may_end = ends_at_edge or index < words.size - 1
     var next = List<Size>()
     if index == 0 {
       add_ends(edit next, word, text, 0, begins_at_edge and may_end)
     }
 
-    for end in ends {
+    for at, end in ends {
+      invariant every size in next { size <= text.size }
+      invariant every size in 0..=text.size {
+        next.has(size)
+          == if index == 0 {
+            is_form(word, text[..size], begins_at_edge and may_end)
+          } else {
+            any space in ends[..at] {
+              space < size and text[space] == ' ' and is_form(word, text[space + 1..size], may_end)
+            }
+          }
+      }
+
       if text.get(end) == ' ' { add_ends(edit next, word, text, end + 1, may_end) }
     }
 
-    if next.is_empty() { return [] }
+    if next.is_empty() {
+      prove every size in 0..=text.size {
+        if is_mix(words, text[..size], begins_at_edge, ends_at_edge) { false }
+      } by {
+        first_words_mix(words, index + 1, text[..size], begins_at_edge, ends_at_edge)
+        prove every shorter in 0..=size { text[..size][..shorter] == text[..shorter] }
+      }
+
+      return []
+    }
+
     ends = next
   }
 
@@ -90,11 +119,19 @@ pub fn Clue.new(words: [Word]) -> Clue {
   claim result.is_in_every_mix(words)
 
   chosen = words.find_max_by(word => word.shortest()) else panic("there's a word")
-  Clue {
+  clue = Clue {
     needles: [words[chosen].typed] + words[chosen].spellings,
     nearest: words[..=chosen].sum(word => word.shortest()) + chosen,
     farthest: words[..=chosen].sum(word => word.longest()) + chosen,
   }
+
+  prove every piece: List<u8> {
+    if is_mix(words, piece, true, true) { clue.is_in(piece) }
+  } by {
+    clue_is_in_mix(clue, words, chosen, piece)
+  }
+
+  clue
 }
 
 fn Word.shortest(self) -> Size {

@@ -6,6 +6,8 @@ import ./mixes { Clue, Form, Word }
 import ./search_key { Case, SearchKey }
 import ./word_edges
 
+part proofs/phrases
+
 // A phrase in a Document's form, with single spaces between its words.
 pub type Phrase = Text where it.size > 0
 
@@ -159,8 +161,13 @@ fn spellings_by_word(entries: [Entry], case: Case) -> Map<Text, List<Form>> {
   }
 
   var by_word = Map<Text, List<Form>>()
-  for entry in entries {
+  for at, entry in entries {
+    invariant every word: Text {
+      (by_word.get(word) else []) == spellings_of(word, entries[..at], case)
+    }
+
     spellings = entry.spellings.map(spelling => form_of(spelling, case))
+    prove spellings == entry.spellings.map(spelling => phrase_key(spelling, case))
     by_word.get_or_insert(form_of(entry.word, case), []).append(spellings)
   }
 
@@ -181,6 +188,12 @@ fn words_of(key: Form, spellings: Map<Text, List<Form>>) -> List<Word> {
 // The span has the phrase with this index in some mix of spellings, apart from the differences that
 // a search ignores.
 pub spec fn Finder.occurs(self, index: Int, text: Str, span: Span) -> Bool {
+  opaque
+
+  claim if result {
+    0 <= index < @phrases.size and span.start < span.end <= text.size
+  }
+
   piece = text.slice(span.start, span.end) else return false
   key = search_key.key_of(piece.chars.remaining(), @case)
   search_key.is_match(text.chars.remaining(), span.start, span.end, key, @case)
@@ -231,18 +244,155 @@ pub fn Finder.occurrences(self, text: Str) -> List<Found> {
   }
 
   key = SearchKey(text, @case)
+  ends = @search(key.text)
   var all = List<Found>()
-  for index, needle_ends in @search(key.text) {
-    for hit in @outer_hits(index, needle_ends, text, key) {
-      span = Span { start: key.original_offset(hit.start), end: key.original_offset(hit.end) }
+  for index, needle_ends in ends {
+    invariant is_in_order(all)
+    invariant every found in all {
+      @occurs(found.index, text, found.span) and not _rest.has(found.index)
+    }
+
+    invariant if @search_misses_nothing(text) {
+      every found: Found {
+        if @occurs(found.index, text, found.span)
+            and ends.has(found.index)
+            and not _rest.has(found.index) {
+          is_covered(found, all)
+        }
+      }
+    }
+
+    spans = @outer_spans(index, needle_ends, text, key)
+    spec earlier = all
+    for at, span in spans {
+      invariant all.size == earlier.size + at and all[..earlier.size] == earlier
+      invariant every i in 0..at { all[earlier.size + i] == Found { index, span: spans[i] } }
+
       all.push(Found { index, span })
     }
+  }
+
+  prove every found: Found {
+    if @search_misses_nothing(text) and @occurs(found.index, text, found.span) {
+      ends.has(found.index)
+    }
+  } by {
+    occurrence_has_needle(self, found.index, found.span, ends.get(found.index) else [], text, key)
   }
 
   all
 }
 
-// Returns the spans of the key that match one phrase, except those that lie within another.
+// Whatever is listed without a table lies within something that's listed with it.
+pub proof fn table_loses_nothing(plain: Finder, with_table: Finder, text: Str) {
+  require plain.entries.size == 0 and plain.phrases == with_table.phrases
+  require plain.case == with_table.case and plain.needs_whole_words == with_table.needs_whole_words
+  claim if plain.occurrences(text) returns fewer and with_table.occurrences(text) returns more {
+    if with_table.search_misses_nothing(text) {
+      every found in fewer { is_covered(found, more) }
+    }
+  }
+
+  prove every found: Found {
+    if plain.occurs(found.index, text, found.span) {
+      with_table.occurs(found.index, text, found.span)
+    }
+  } by {
+    plain_occurs_as_typed(plain, found.index, text, found.span)
+    typed_occurs(with_table, found.index, text, found.span)
+  }
+}
+
+// Without a table, just the phrase as typed occurs, and each occurrence is listed itself.
+pub proof fn no_table_lists_all(plain: Finder, found: Found, text: Str) {
+  require plain.entries.size == 0
+  claim if plain.occurrences(text) returns all {
+    if plain.search_misses_nothing(text) {
+      all.has(found) == plain.is_as_typed(found.index, text, found.span)
+    }
+  }
+
+  if plain.is_as_typed(found.index, text, found.span) {
+    typed_occurs(plain, found.index, text, found.span)
+  }
+
+  if plain.occurs(found.index, text, found.span) {
+    plain_occurs_as_typed(plain, found.index, text, found.span)
+    prove every outer: Span {
+      if plain.occurs(found.index, text, outer) and found.span.is_within(outer) {
+        outer == found.span
+      }
+    } by {
+      plain_occurs_as_typed(plain, found.index, text, outer)
+      typed_never_nests(plain, found.index, text, found.span, outer)
+    }
+  }
+}
+
+spec fn Finder.is_as_typed(self, index: Int, text: Str, span: Span) -> Bool {
+  0 <= index < @phrases.size
+    and search_key.is_match(
+      text.chars.remaining(),
+      span.start,
+      span.end,
+      phrase_key(@phrases[index], @case),
+      @case,
+    )
+    and not (@needs_whole_words
+      and (word_edges.is_inside_word(text, span.start)
+        or word_edges.is_inside_word(text, span.end)))
+}
+
+spec fn are_in_order(spans: [Span]) -> Bool {
+  every j in 0..spans.size {
+    every i in 0..j { spans[i].is_before(spans[j]) }
+  }
+}
+
+// Returns the occurrences of one phrase, except those that lie within another.
+fn Finder.outer_spans(
+  self,
+  index: Size,
+  needle_ends: [Size],
+  text: Str,
+  key: SearchKey,
+) -> List<Span> {
+  proved require is_key_of(key, text, @case) and needle_ends.is_sorted()
+  require index < @patterns.size
+  claim are_in_order(result) and every span in result { @occurs(index, text, span) }
+  claim if has_needles(needle_ends, @patterns[index].clue, key.text) {
+    every span: Span {
+      if @occurs(index, text, span) { has_around(result, span.start, span.end) }
+    }
+  }
+
+  var spans = @outer_hits(index, needle_ends, text, key)
+  spec hits = spans
+  for at in 0..spans.size {
+    invariant spans.size == hits.size and spans[at..] == hits[at..]
+    invariant every i in 0..at { original_span(key, hits[i].start, hits[i].end, spans[i]) }
+
+    hit = spans[at]
+    spans[at] = Span { start: key.original_offset(hit.start), end: key.original_offset(hit.end) }
+  }
+
+  proof hits_lead_to_spans(self, index, hits, spans, text, key)
+  spans
+}
+
+// The key from `start` to `end` is a mix of this phrase's words, in a place where that may be.
+spec fn Finder.is_hit(self, index: Int, start: Int, end: Int, text: Str, key: SearchKey) -> Bool {
+  opaque
+
+  claim if result {
+    0 <= index < @patterns.size and 0 <= start <= end <= key.text.size
+  }
+
+  0 <= start <= end <= key.text.size
+    and @accepts(index, key.text.bytes[start..end], text, key.offset(start), key.offset(end))
+}
+
+// The same as `outer_spans`, but these are spans of the key.
 fn Finder.outer_hits(
   self,
   index: Size,
@@ -250,12 +400,37 @@ fn Finder.outer_hits(
   text: Str,
   key: SearchKey,
 ) -> List<Span> {
+  proved require needle_ends.is_sorted()
+  require index < @patterns.size
+  claim are_in_order(result)
+    and every hit in result { @is_hit(index, hit.start, hit.end, text, key) }
+  claim if has_needles(needle_ends, @patterns[index].clue, key.text) {
+    @covers_all(result, index, text, key)
+  }
+
   clue = @patterns[index].clue
   var hits = List<Span>(), untried = 0, reached = 0
-  for needle_end in needle_ends {
-    // The starts are tried in order, so a hit is within an earlier one unless it reaches further.
-    for start in max(untried, needle_end - clue.farthest)..=needle_end - clue.nearest {
-      untried = start + 1
+  for at, needle_end in needle_ends {
+    invariant untried >= 0 and every i in 0..at { needle_ends[i] - clue.nearest < untried }
+    invariant are_in_order(hits) and reached == (hits.last()?.end else 0)
+    invariant every hit in hits {
+      hit.start < untried and hit.end <= reached and @is_hit(index, hit.start, hit.end, text, key)
+    }
+
+    invariant @covers_before(untried, hits, index, needle_ends, text, key)
+
+    first = max(untried, needle_end - clue.farthest)
+    prove every start in untried..first { not is_near(start, needle_ends, clue) }
+    untried = max(first, needle_end - clue.nearest + 1)
+    for start in first..untried {
+      invariant are_in_order(hits) and reached == (hits.last()?.end else 0)
+      invariant every hit in hits {
+        hit.start < start and hit.end <= reached and @is_hit(index, hit.start, hit.end, text, key)
+      }
+
+      invariant @covers_before(start, hits, index, needle_ends, text, key)
+
+      // The starts are tried in order, so a hit is within an earlier one unless it reaches further.
       if @farthest_end(index, start, text, key) is some(end) and end > reached {
         hits.push(Span { start, end })
         reached = end
@@ -263,26 +438,73 @@ fn Finder.outer_hits(
     }
   }
 
+  prove every start in 0..=key.text.size {
+    every end in 0..=key.text.size {
+      if has_needles(needle_ends, clue, key.text) and @is_hit(index, start, end, text, key) {
+        has_around(hits, start, end)
+      }
+    }
+  } by {
+    hit_is_near(self, index, start, end, needle_ends, text, key)
+  }
+
   hits
 }
 
 // Returns the end of the longest hit that begins at `start` in the key.
 fn Finder.farthest_end(self, index: Size, start: Size, text: Str, key: SearchKey) -> Size? {
+  claim if result is some(end) { start < end and @is_hit(index, start, end, text, key) }
+  claim every end in 0..=key.text.size {
+    if @is_hit(index, start, end, text, key) { result is some(farthest) and end <= farthest }
+  }
+
   words = @patterns[index].words
   rest = key.text.bytes[start..]
+  prove every end in start..=key.text.size { key.text.bytes[start..end] == rest[..end - start] }
+  prove every end in 0..=key.text.size {
+    if @is_hit(index, start, end, text, key) {
+      start < end and mixes.is_mix(words, rest[..end - start], true, true)
+    }
+  } by {
+    hit_is_whole_characters(self, index, start, end, text, key)
+  }
 
   // This is only a shortcut, for the usual search, where edges don't matter.
   if words is [whole] and whole.spellings.is_empty() and not @needs_whole_words {
+    prove every end in 0..=key.text.size {
+      if @is_hit(index, start, end, text, key) {
+        rest[..end - start] == whole.typed and end == start + whole.typed.size
+      }
+    }
+
     return if rest.starts_with(whole.typed) { start + whole.typed.size } else { none }
   }
 
   // Edges take longer to look up, so that waits until there's a mix which may need them.
   var farthest: Size? = none
-  for size in mixes.sizes(words, rest, true, true) {
+  sizes = mixes.sizes(words, rest, true, true)
+  prove every end in 0..=key.text.size {
+    if @is_hit(index, start, end, text, key) {
+      any size in sizes { start + size == end }
+    }
+  } by {
+    prove 0 <= end - start <= rest.size and mixes.is_mix(words, rest[..end - start], true, true)
+    prove sizes.has(end - start)
+  }
+
+  for at, size in sizes {
+    invariant if farthest is some(end) { @is_hit(index, start, end, text, key) }
+    invariant every tried in sizes[..at] {
+      if @is_hit(index, start, start + tried, text, key) {
+        farthest is some(end) and start + tried <= end
+      }
+    }
+
     begins_at_edge = word_edges.is_edge(text, key.original_offset(start))
     ends_at_edge = word_edges.is_edge(text, key.original_offset(start + size))
     is_allowed = begins_at_edge and ends_at_edge
       or not @needs_whole_words and mixes.sizes(words, rest, begins_at_edge, ends_at_edge).has(size)
+    prove is_allowed == @is_hit(index, start, start + size, text, key)
     if is_allowed { farthest = max(farthest else 0, start + size) }
   }
 
@@ -292,16 +514,18 @@ fn Finder.farthest_end(self, index: Size, start: Size, text: Str, key: SearchKey
 // Returns the places in `key` where a needle ends, by the index of its phrase. The library only
 // tests its overlapping search, so their order is checked here, which lets the proofs rely on it.
 fn Finder.search(self, key: Str) -> Map<Size, List<Size>> {
-  claim every _, ends in result {
-    ends.is_sorted() and every end in ends { end <= key.size }
-  }
+  claim every _, ends in result { ends.is_sorted() }
 
   // It takes too many steps to try on a longer key.
   tested claim if key.size <= 40 { @has_every_needle(result, key) }
 
   var ends = Map<Size, List<Size>>(), latest = 0
   @searcher.each_end(key.bytes, (end, needle) => {
-    if not (latest <= end <= key.size) { panic("the search gave a match that's out of order") }
+    invariant every _, earlier in ends {
+      earlier.is_sorted() and every each_end in earlier { each_end <= latest }
+    }
+
+    if end < latest { panic("the search gave a match that's out of order") }
     latest = end
     ends.get_or_insert(@owners[needle], []).push(end)
   })

@@ -33,7 +33,28 @@ pub fn count_forms(rows: [Str]) -> List<Count> {
   }
 
   var times_by_form = Map<Text, Int>()
-  for row in rows { times_by_form.increment(SearchKey(row, :matters).text) }
+  for at, row in rows {
+    invariant times_by_form.entry_list().sum(entry => entry.value) == at
+    invariant every form: Text {
+      (times_by_form.get(form) else 0) == rows[..at].count(earlier => form_of(earlier) == form)
+    }
+
+    invariant every form, times in times_by_form { times > 0 and first_row(rows, form) < at }
+    invariant every j, later in times_by_form.entry_list() {
+      every i in 0..j {
+        first_row(rows, times_by_form.entry_list()[i].key) < first_row(rows, later.key)
+      }
+    }
+
+    times_by_form.increment(SearchKey(row, :matters).text)
+  }
+
+  prove every row in rows {
+    if display.is_safe(row) { display.is_safe(form_of(row)) }
+  } by {
+    display.chars_are_safe(row)
+    search_key.key_is_safe(row.chars.remaining())
+  }
 
   // A Map keeps its forms in the order of their first rows, and the sort is stable.
   times_by_form.map((form, times) => Count { form, times }).sorted_by(count => -count.times)

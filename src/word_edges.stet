@@ -1,5 +1,6 @@
 // Tells the places that are inside a word from those where a word can begin or end.
 import unicode
+import ./display
 
 // Letters, marks and numbers, and the two joiners.
 fn is_word_char(char: Char) -> Bool {
@@ -26,10 +27,22 @@ pub fn is_edge(text: Str, at: Size) -> Bool {
   require text.is_boundary(at)
   claim result == not is_inside_word(text, at)
 
-  var earlier = text[..at], later = text[at..]
-  before = earlier.next_back() else return true
-  after = later.next_char() else return true
+  before = last_char(text[..at]) else return true
+  after = text[at..].chars.first() else return true
   not (is_word_char(before) and is_word_char(after))
+}
+
+fn last_char(text: Str) -> Char? {
+  claim result == text.chars.remaining().last()
+
+  var earlier = text
+  last = earlier.next_back()
+  proof {
+    utf8_chars_cut(text, earlier.size)
+    display.chars_are_codes(text)
+  }
+
+  last
 }
 
 test is_edge {

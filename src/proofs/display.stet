@@ -25,3 +25,10 @@ pub proof fn chars_are_codes(text: Str) {
   claim text.chars.remaining().size == utf8_chars(text).size
   claim every at, char in text.chars.remaining() { Int(char) == utf8_chars(text)[at] }
 }
+
+pub proof fn chars_are_safe(text: Str) {
+  require is_safe(text)
+  claim every char in text.chars.remaining() { is_safe("{char}") }
+
+  chars_are_codes(text)
+}

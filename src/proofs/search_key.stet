@@ -60,6 +60,49 @@ pub proof fn cuts_keep_order(key: SearchKey, earlier: Int, later: Int) {
   if last <= first { key_of_slice(key.original, last, first, key.case) }
 }
 
+// Of two matches for one key, neither lies within the other.
+pub proof fn matches_never_nest(
+  chars: [Char],
+  start: Int,
+  end: Int,
+  outer_start: Int,
+  outer_end: Int,
+  wanted: [u8],
+  case: Case,
+) {
+  require is_match(chars, start, end, wanted, case),
+    is_match(chars, outer_start, outer_end, wanted, case)
+  require outer_start <= start and end <= outer_end
+  claim start == outer_start and end == outer_end
+
+  prove every last in 0..=chars.size {
+    every first in 0..=last {
+      if can_cut(chars, first, case) and can_cut(chars, last, case) {
+        key_of(chars[..last], case).size
+            == key_of(chars[..first], case).size + key_of(chars[first..last], case).size
+          and (first == last or key_of(chars[first..last], case).size > 0)
+          and size_in_bytes(chars[..last]) - size_in_bytes(chars[..first]) >= last - first
+      }
+    }
+  } by {
+    key_of_slice(chars, first, last, case)
+  }
+}
+
+pub proof fn key_is_safe(chars: [Char]) {
+  require every char in chars { display.is_safe("{char}") }
+  claim display.is_safe(key_of(chars, :matters))
+
+  display.ascii_is_safe("")
+  display.ascii_is_safe(" ")
+  if chars.last() is some(last) {
+    earlier = chars[..chars.size - 1]
+    key_is_safe(earlier)
+    display.joined_is_safe(key_of(earlier, :matters), " ")
+    display.joined_is_safe(key_of(earlier, :matters), "{last}")
+  }
+}
+
 // The cut in `chars` that's at this offset in their key.
 spec fn cut_at(chars: [Char], in_key: Int, case: Case) -> Int {
   claim 0 <= result <= chars.size

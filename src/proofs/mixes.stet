@@ -1,0 +1,111 @@
+// Lemmas for mixes.stet.
+part of mixes
+
+// The last word of this mix comes after the space at this offset.
+spec fn splits_at(words: [Word], piece: [u8], space: Int, begins: Bool, ends: Bool) -> Bool {
+  words.size > 1
+    and 0 <= space < piece.size
+    and piece[space] == ' '
+    and is_mix(words[..words.size - 1], piece[..space], begins, true)
+    and is_form(words[words.size - 1], piece[space + 1..], ends)
+}
+
+// Any mix is some text, and would still be one with an edge at each end.
+pub proof fn mix_is_text(words: [Word], piece: [u8], begins: Bool, ends: Bool) {
+  decreases words.size
+  require is_mix(words, piece, begins, ends)
+  claim is_utf8(piece) and piece.size > 0 and is_mix(words, piece, true, true)
+
+  prove every space in 0..piece.size {
+    if splits_at(words, piece, space, begins, ends) {
+      is_utf8(piece) and is_mix(words, piece, true, true)
+    }
+  } by {
+    mix_is_text(words[..words.size - 1], piece[..space], begins, true)
+    prove piece == piece[..space] + " " + piece[space + 1..]
+    prove is_utf8(piece[space + 1..])
+    utf8_join(piece[..space], " ")
+    utf8_join(piece[..space] + " ", piece[space + 1..])
+  }
+}
+
+pub proof fn typed_is_mix(words: [Word], parts: [[u8]], begins: Bool, ends: Bool) {
+  decreases words.size
+  require words.size == parts.size and words.size > 0
+  require every at, word in words { word.typed == parts[at] }
+  claim is_mix(words, parts.join(" "), begins, ends)
+
+  if words.size > 1 {
+    last = words.size - 1
+    earlier = parts[..last].join(" ")
+    piece = parts.join(" ")
+    typed_is_mix(words[..last], parts[..last], begins, true)
+    prove piece == earlier + " " + parts[last]
+    prove piece[..earlier.size] == earlier and piece[earlier.size + 1..] == parts[last]
+    prove splits_at(words, piece, earlier.size, begins, ends)
+  }
+}
+
+proof fn size_is_bounded(words: [Word], piece: [u8]) {
+  decreases words.size
+  require is_mix(words, piece, true, true)
+  claim words.sum(word => word.shortest()) + words.size - 1 <= piece.size
+  claim piece.size <= words.sum(word => word.longest()) + words.size - 1
+
+  prove every space in 0..piece.size {
+    if splits_at(words, piece, space, true, true) {
+      words.sum(word => word.shortest()) + words.size - 1 <= piece.size
+        and piece.size <= words.sum(word => word.longest()) + words.size - 1
+    }
+  } by {
+    size_is_bounded(words[..words.size - 1], piece[..space])
+  }
+}
+
+spec fn begins_with_mix(words: [Word], piece: [u8], begins: Bool, ends: Bool) -> Bool {
+  any size in 0..=piece.size { is_mix(words, piece[..size], begins, ends) }
+}
+
+// A mix begins with a mix of its first words.
+proof fn first_words_mix(words: [Word], count: Int, piece: [u8], begins: Bool, ends: Bool) {
+  decreases words.size
+  require is_mix(words, piece, begins, ends), 1 <= count <= words.size
+  claim begins_with_mix(words[..count], piece, begins, ends or count < words.size)
+
+  if count == words.size {
+    prove is_mix(words[..count], piece[..piece.size], begins, ends)
+  } else {
+    prove every space in 0..piece.size {
+      if splits_at(words, piece, space, begins, ends) {
+        begins_with_mix(words[..count], piece, begins, true)
+      }
+    } by {
+      first_words_mix(words[..words.size - 1], count, piece[..space], begins, true)
+      prove words[..words.size - 1][..count] == words[..count]
+      prove every size in 0..=space { piece[..space][..size] == piece[..size] }
+    }
+  }
+}
+
+proof fn clue_is_in_mix(clue: Clue, words: [Word], chosen: Int, piece: [u8]) {
+  require 0 <= chosen < words.size, is_mix(words, piece, true, true)
+  require clue.needles == [words[chosen].typed] + words[chosen].spellings
+  require clue.nearest == words[..chosen + 1].sum(word => word.shortest()) + chosen
+  require clue.farthest == words[..chosen + 1].sum(word => word.longest()) + chosen
+  claim clue.is_in(piece)
+
+  first_words_mix(words, chosen + 1, piece, true, true)
+  prove every size in 0..=piece.size {
+    if is_mix(words[..chosen + 1], piece[..size], true, true) { clue.is_in(piece) }
+  } by {
+    size_is_bounded(words[..chosen + 1], piece[..size])
+    ends_with_form(words[..chosen + 1], piece[..size], clue.needles)
+    prove any needle in clue.needles { appears_at(piece, needle, size - needle.size) }
+  }
+}
+
+proof fn ends_with_form(words: [Word], piece: [u8], forms: [Form]) {
+  require is_mix(words, piece, true, true)
+  require forms == [words[words.size - 1].typed] + words[words.size - 1].spellings
+  claim any form in forms { appears_at(piece, form, piece.size - form.size) }
+}
