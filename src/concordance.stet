@@ -215,8 +215,6 @@ fn tally_line(count: Count) -> Text {
   proof if display.is_safe(count.form) {
     display.ascii_is_safe("  = ")
     display.ascii_is_safe(" ({times})")
-    display.joined_is_safe("  = ", count.form)
-    display.joined_is_safe("  = " + count.form, " ({times})")
   }
 
   "  = {count.form} ({times})"

@@ -33,7 +33,6 @@ pub fn sizes(words: [Word], text: [u8], begins_at_edge: Bool, ends_at_edge: Bool
   // Mixes that reach the same place go on as one, so the work doesn't multiply with each word.
   var ends = List<Size>()
   for index, word in words {
-    invariant every size in ends { size <= text.size }
     invariant every size in 0..=text.size {
       ends.has(size)
         == is_mix(words[..index], text[..size], begins_at_edge, ends_at_edge or index < words.size)
@@ -46,7 +45,6 @@ pub fn sizes(words: [Word], text: [u8], begins_at_edge: Bool, ends_at_edge: Bool
     }
 
     for at, end in ends {
-      invariant every size in next { size <= text.size }
       invariant every size in 0..=text.size {
         next.has(size)
           == if index == 0 {
@@ -61,12 +59,12 @@ pub fn sizes(words: [Word], text: [u8], begins_at_edge: Bool, ends_at_edge: Bool
       if text.get(end) == ' ' { add_ends(edit next, word, text, end + 1, may_end) }
     }
 
+    // If the first words have no mix here, nor does the phrase.
     if next.is_empty() {
       prove every size in 0..=text.size {
         if is_mix(words, text[..size], begins_at_edge, ends_at_edge) { false }
       } by {
         first_words_mix(words, index + 1, text[..size], begins_at_edge, ends_at_edge)
-        prove every shorter in 0..=size { text[..size][..shorter] == text[..shorter] }
       }
 
       return []

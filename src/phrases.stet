@@ -323,7 +323,6 @@ pub proof fn no_table_lists_all(plain: Finder, found: Found, text: Str) {
         outer == found.span
       }
     } by {
-      plain_occurs_as_typed(plain, found.index, text, outer)
       typed_never_nests(plain, found.index, text, found.span, outer)
     }
   }
@@ -369,7 +368,7 @@ fn Finder.outer_spans(
   var spans = @outer_hits(index, needle_ends, text, key)
   spec hits = spans
   for at in 0..spans.size {
-    invariant spans.size == hits.size and spans[at..] == hits[at..]
+    // The spans so far have been taken from the key back to the text.
     invariant every i in 0..at { original_span(key, hits[i].start, hits[i].end, spans[i]) }
 
     hit = spans[at]
@@ -428,6 +427,7 @@ fn Finder.outer_hits(
         hit.start < start and hit.end <= reached and @is_hit(index, hit.start, hit.end, text, key)
       }
 
+      // No hit that begins earlier has been missed.
       invariant @covers_before(start, hits, index, needle_ends, text, key)
 
       // The starts are tried in order, so a hit is within an earlier one unless it reaches further.
@@ -460,7 +460,6 @@ fn Finder.farthest_end(self, index: Size, start: Size, text: Str, key: SearchKey
 
   words = @patterns[index].words
   rest = key.text.bytes[start..]
-  prove every end in start..=key.text.size { key.text.bytes[start..end] == rest[..end - start] }
   prove every end in 0..=key.text.size {
     if @is_hit(index, start, end, text, key) {
       start < end and mixes.is_mix(words, rest[..end - start], true, true)
@@ -471,12 +470,6 @@ fn Finder.farthest_end(self, index: Size, start: Size, text: Str, key: SearchKey
 
   // This is only a shortcut, for the usual search, where edges don't matter.
   if words is [whole] and whole.spellings.is_empty() and not @needs_whole_words {
-    prove every end in 0..=key.text.size {
-      if @is_hit(index, start, end, text, key) {
-        rest[..end - start] == whole.typed and end == start + whole.typed.size
-      }
-    }
-
     return if rest.starts_with(whole.typed) { start + whole.typed.size } else { none }
   }
 
@@ -488,12 +481,10 @@ fn Finder.farthest_end(self, index: Size, start: Size, text: Str, key: SearchKey
       any size in sizes { start + size == end }
     }
   } by {
-    prove 0 <= end - start <= rest.size and mixes.is_mix(words, rest[..end - start], true, true)
     prove sizes.has(end - start)
   }
 
   for at, size in sizes {
-    invariant if farthest is some(end) { @is_hit(index, start, end, text, key) }
     invariant every tried in sizes[..at] {
       if @is_hit(index, start, start + tried, text, key) {
         farthest is some(end) and start + tried <= end

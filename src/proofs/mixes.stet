@@ -22,10 +22,7 @@ pub proof fn mix_is_text(words: [Word], piece: [u8], begins: Bool, ends: Bool) {
     }
   } by {
     mix_is_text(words[..words.size - 1], piece[..space], begins, true)
-    prove piece == piece[..space] + " " + piece[space + 1..]
     prove is_utf8(piece[space + 1..])
-    utf8_join(piece[..space], " ")
-    utf8_join(piece[..space] + " ", piece[space + 1..])
   }
 }
 
@@ -37,12 +34,7 @@ pub proof fn typed_is_mix(words: [Word], parts: [[u8]], begins: Bool, ends: Bool
 
   if words.size > 1 {
     last = words.size - 1
-    earlier = parts[..last].join(" ")
-    piece = parts.join(" ")
     typed_is_mix(words[..last], parts[..last], begins, true)
-    prove piece == earlier + " " + parts[last]
-    prove piece[..earlier.size] == earlier and piece[earlier.size + 1..] == parts[last]
-    prove splits_at(words, piece, earlier.size, begins, ends)
   }
 }
 
@@ -72,17 +64,13 @@ proof fn first_words_mix(words: [Word], count: Int, piece: [u8], begins: Bool, e
   require is_mix(words, piece, begins, ends), 1 <= count <= words.size
   claim begins_with_mix(words[..count], piece, begins, ends or count < words.size)
 
-  if count == words.size {
-    prove is_mix(words[..count], piece[..piece.size], begins, ends)
-  } else {
+  if count < words.size {
     prove every space in 0..piece.size {
       if splits_at(words, piece, space, begins, ends) {
         begins_with_mix(words[..count], piece, begins, true)
       }
     } by {
       first_words_mix(words[..words.size - 1], count, piece[..space], begins, true)
-      prove words[..words.size - 1][..count] == words[..count]
-      prove every size in 0..=space { piece[..space][..size] == piece[..size] }
     }
   }
 }
@@ -99,13 +87,5 @@ proof fn clue_is_in_mix(clue: Clue, words: [Word], chosen: Int, piece: [u8]) {
     if is_mix(words[..chosen + 1], piece[..size], true, true) { clue.is_in(piece) }
   } by {
     size_is_bounded(words[..chosen + 1], piece[..size])
-    ends_with_form(words[..chosen + 1], piece[..size], clue.needles)
-    prove any needle in clue.needles { appears_at(piece, needle, size - needle.size) }
   }
-}
-
-proof fn ends_with_form(words: [Word], piece: [u8], forms: [Form]) {
-  require is_mix(words, piece, true, true)
-  require forms == [words[words.size - 1].typed] + words[words.size - 1].spellings
-  claim any form in forms { appears_at(piece, form, piece.size - form.size) }
 }

@@ -66,7 +66,6 @@ proof fn hit_is_whole_characters(
     not word_edges.is_inside_word(text, key.offset(start)),
     not word_edges.is_inside_word(text, key.offset(end)),
   )
-  utf8_match(key.text, key.text.bytes[start..end], start)
 }
 
 proof fn hit_is_near(
@@ -86,13 +85,6 @@ proof fn hit_is_near(
   clue = finder.patterns[index].clue
   piece = key.text.bytes[start..end]
   prove clue.is_in(piece)
-  prove every needle in clue.needles {
-    every size in clue.nearest..=clue.farthest {
-      if appears_at(piece, needle, size - needle.size) { is_near(start, needle_ends, clue) }
-    }
-  } by {
-    prove appears_at(key.text, needle, start + size - needle.size)
-  }
 }
 
 // The way back to the text keeps each hit a match.
@@ -118,13 +110,6 @@ proof fn occurrence_is_hit(finder: Finder, index: Int, span: Span, text: Str, ke
 
   piece = search_key.key_of(text[span.start..span.end].chars.remaining(), finder.case)
   search_key.match_is_found(key, piece, span.start, span.end)
-  prove every at in 0..=key.text.size {
-    if appears_at(key.text, piece, at) and original_span(key, at, at + piece.size, span) {
-      finder.is_hit(index, at, at + piece.size, text, key)
-    }
-  } by {
-    prove key.text.bytes[at..at + piece.size] == piece
-  }
 }
 
 // And it keeps the order of any two hits' starts, and of their ends.
@@ -231,9 +216,7 @@ proof fn typed_occurs(finder: Finder, index: Int, text: Str, span: Span) {
   key = phrase_key(finder.phrases[index], finder.case)
   words = finder.patterns[index].words
   search_key.match_is_piece(text, span.start, span.end, key, finder.case)
-  prove are_words_of(words, key, finder.entries, finder.case)
   if words.size != 1 or words[0].typed != key {
-    parts_rejoin(key, key.parts(' '), " ")
     mixes.typed_is_mix(
       words,
       key.parts(' '),
@@ -249,7 +232,6 @@ proof fn plain_occurs_as_typed(plain: Finder, index: Int, text: Str, span: Span)
 
   key = phrase_key(plain.phrases[index], plain.case)
   words = plain.patterns[index].words
-  prove are_words_of(words, key, plain.entries, plain.case)
   prove words.size == 1 and words[0].typed == key and words[0].spellings.size == 0
 }
 

@@ -93,13 +93,10 @@ pub proof fn key_is_safe(chars: [Char]) {
   require every char in chars { display.is_safe("{char}") }
   claim display.is_safe(key_of(chars, :matters))
 
-  display.ascii_is_safe("")
-  display.ascii_is_safe(" ")
   if chars.last() is some(last) {
     earlier = chars[..chars.size - 1]
     key_is_safe(earlier)
     display.joined_is_safe(key_of(earlier, :matters), " ")
-    display.joined_is_safe(key_of(earlier, :matters), "{last}")
   }
 }
 
