@@ -8,7 +8,8 @@ None.
    is listed once, even where it overlaps another, unless it lies within another of the same phrase.
    Then only the outer one is listed.
 2. Occurrences come in order of phrase and then position, each with its own file and line.
-3. The context on each side is the text that's really there, and is never wider than I asked.
+3. The context on each side is the text that's really there, with its broken words joined if I asked
+   for that, and is never wider than I asked.
 4. No character is ever cut in two, and the phrase itself is never trimmed.
 5. Each occurrence takes one line: line breaks are shown as spaces, and nothing in a file, a table
    or their names can garble my terminal.
@@ -19,6 +20,10 @@ None.
 9. A table never loses an occurrence: each match that's listed without it lies within one that's
    listed with it, under the same phrase.
 10. The counts in a tally add up to its heading's.
+11. With `--join-hyphens`, breaking a word between two of its letters, as README.md describes, never
+    changes a heading's count or a tally.
+12. `--join-hyphens` takes out nothing but those hyphens, their line breaks and the white space
+    around those breaks. Without it, no word is joined.
 
 ## Other rules
 - The width counts columns on the screen. So `é` takes 1 and `善` takes 2, whatever their size in
@@ -27,12 +32,20 @@ None.
   faithful". In a mix, each word goes by its own rule, so with `good: goode` it's also listed in
   "goode faithful".
 - A space in a phrase matches any run of white space, even a line break or a blank line. But a break
-  is always a space, so 公共善 isn't found if it's wrapped, nor is a word that's hyphenated at a
-  line's end, even with a soft hyphen.
+  is a space unless `--join-hyphens` takes it out, so 公共善 isn't found if it's wrapped.
+- Whether a word is broken is decided once the invisible characters are left out and the accents are
+  composed. So a soft hyphen never joins two lines, and no invisible character keeps them apart.
+- The white space around a broken word's line break may be of any kind, such as a no-break space or
+  a form feed. A line that has only white space and invisible characters is blank.
+- Joining changes no line's number. A match that starts in the second half of a broken word is on
+  that half's line.
+- Letters that Unicode composes, such as the jamo of a Korean syllable, are composed across a break
+  that's taken out. The result is on the line where it starts.
 - Phrases are listed in the order in which they were given, and so are the files under each phrase.
 - An occurrence's line is the one where it starts. LF, CR LF and CR each end a line, and each is
-  shown as one space. The break that ends the last line isn't shown, even if invisible characters
-  follow it. Any other line that has only those still counts, even between a CR and an LF.
+  shown as one space, unless it's taken out of a broken word. The break that ends the last line
+  isn't shown, even if invisible characters follow it. Any other line that has only those still
+  counts, even between a CR and an LF.
 - Tabs, form feeds and Unicode's line separators are shown as spaces, but don't count as lines.
   Other control characters are shown as U+FFFD, and are searched as that too.
 - A file's name keeps its invisible characters, except that a row shows its direction marks and
