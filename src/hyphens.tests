@@ -1,0 +1,47 @@
+test break_between {
+  "the com- ", "  mon good" => Break { end: 7, start: 2 }
+  "the com", "mon good"     => none
+  "the com-", ""            => none
+}
+
+test half_end {
+  "com-"          => 3
+  "a com\u{2010}" => 5
+  "com¬ \u{a0}"   => 3
+  "ọ\u{300}-"     => 5
+  ""              => none
+  " "             => none
+  "-"             => none
+  "com"           => none
+  "com- mon"      => none
+  "12-"           => none
+  "far -"         => none
+  "far--"         => none
+  "far\u{200d}-"  => none
+}
+
+test half_start {
+  "mon"         => 0
+  " \u{3000}善" => 4
+  ""            => none
+  " "           => none
+  "1640"        => none
+  "-mon"        => none
+  "'tis"        => none
+  " \u{300}a"   => none
+}
+
+test "each part of a broken word may be just the code points that README.md gives" {
+  var hyphens = ""
+  for code in 0..=0x10ffff {
+    char = Char.of(u32(code)) else continue
+    class = unicode.category(char).label.bytes[0]
+    if half_end("a{char}") is not none { hyphens.push_char(char) }
+    expect (half_end("{char}-") is not none) == (class is 'L' | 'M')
+    expect (half_start("{char}") is not none) == (class == 'L')
+    expect (half_end("a-{char}") == 1) == char.is_space()
+    expect (half_start("{char}a") == char.utf8_size()) == char.is_space()
+  }
+
+  expect hyphens == "-¬\u{2010}"
+}
