@@ -1,71 +1,93 @@
 // A text file, in the form in which it's searched and shown.
 import unicode
 import ./display
+import ./hyphens { Break }
 
 part proofs/document
 
 const line_endings = ascii_set("\r\n")
 
-// `text` is the whole file on one line, and `line_breaks` has the offset of each space in it that
-// stands for the end of a line.
+// `text` is the whole file on one line, and `line_starts` has the offset in it where each of the
+// file's lines begins.
 pub type Document {
   pub readonly name: Text,
   pub readonly text: Text,
-  pub readonly lines: ProofOnly<List<List<u8>>>,
-  line_breaks: List<Int>,
+  pub readonly lines: ProofOnly<List<Text>>,
+  line_starts: List<Int>,
 }
   claim display.is_safe(@name) and display.is_safe(@text)
-  claim @text == @lines.join(" ")
-  claim are_breaks_of(@lines, @line_breaks)
+  claim @line_starts.size == @lines.size and divide(@line_starts, @text.size)
 
-// Where the line with this number, from 1, ends once the lines are joined.
-spec fn line_end(lines: [[u8]], number: Int) -> Int {
-  require 0 <= number <= lines.size
-
-  lines[..number].sum(line => line.size + 1) - 1
+// Each offset in a text of this size is in one line.
+spec fn divide(line_starts: [Int], size: Int) -> Bool {
+  line_starts.is_sorted()
+    and (line_starts.first() else size) == 0
+    and every start in line_starts { 0 <= start <= size }
 }
 
-spec fn are_breaks_of(lines: [[u8]], line_breaks: [Int]) -> Bool {
-  line_breaks.size == max(lines.size - 1, 0)
-    and every at, line_break in line_breaks { line_break == line_end(lines, at + 1) }
+// The word that's to be joined after the line with this index, if there's one.
+spec fn break_after(lines: [Text], at: Int, joins_hyphens: Bool) -> Break? {
+  if not (joins_hyphens and 0 <= at < lines.size - 1) { return none }
+  hyphens.break_between(lines[at], lines[at + 1])
 }
 
-pub fn Document.new(name: Str, contents: Str) -> Document {
+// What a line puts in the text. That's all of it and a space, except at a word that's joined.
+spec fn kept_of(lines: [Text], at: Int, joins_hyphens: Bool) -> [u8] {
+  require 0 <= at < lines.size
+
+  line = lines[at].bytes
+  start = break_after(lines, at - 1, joins_hyphens)?.start else 0
+  if break_after(lines, at, joins_hyphens) is some(after) { return line[start..after.end] }
+  if at == lines.size - 1 { line[start..] } else { line[start..] + " " }
+}
+
+// The text is what's kept of each line in turn, and nothing else.
+spec fn Document.has_only_lines(self, joins_hyphens: Bool) -> Bool {
+  every at, start in @line_starts {
+    @text.bytes[start..@line_starts.get(at + 1) else @text.size]
+      == kept_of(@lines, at, joins_hyphens)
+  }
+}
+
+pub fn Document.new(name: Str, contents: Str, joins_hyphens: Bool = false) -> Document {
   claim utf8_chars(result.name) == display.shown_codes(name)
 
   // It has each of the file's lines, in order.
   claim result.lines.size == split_lines(contents).size
   claim every at, line in split_lines(contents) { result.lines[at] == prepare(line) }
+  claim result.has_only_lines(joins_hyphens)
+  claim joins_hyphens or result.text == result.lines.join(" ")
 
-  var text = "", line_breaks = List<Int>(), lines: ProofOnly<List<List<u8>>> = proof_only([])
+  var text = "", line_starts = List<Int>(), lines: ProofOnly<List<Text>> = proof_only([])
   given = split_lines(contents)
-  for index, line in given {
-    invariant lines.size == index and text == lines.join(" ") and display.is_safe(text)
-    invariant are_breaks_of(lines, line_breaks)
+  var line = prepare(given.first() else ""), before: Break? = none
+  for index in 0..given.size {
+    next = prepare(given.get(index + 1) else "")
+    after = if joins_hyphens { hyphens.break_between(line, next) } else { none }
 
-    if index > 0 {
-      line_breaks.push(text.size)
-      text.push(' ')
-    }
+    line_starts.push(text.size)
+    text.add(line[(before?.start else 0)..(after?.end else line.size)])
+    if after is none and index + 1 < given.size { text.push(' ') }
 
-    prepared = prepare(line)
-    text.add(prepared)
-    lines = proof_only(lines + [prepared.bytes])
+    lines = proof_only(lines + [line])
+    line = next
+    before = after
   }
 
-  Document { name: display.one_line(name), text, lines, line_breaks }
+  Document { name: display.one_line(name), text, lines, line_starts }
 }
 
 // The space that stands for a line's end counts as part of that line.
 pub spec fn Document.is_on_line(self, offset: Int, number: Int) -> Bool {
-  1 <= number <= @lines.size and line_end(@lines, number - 1) < offset <= line_end(@lines, number)
+  1 <= number <= @line_starts.size
+    and @line_starts[number - 1] <= offset < (@line_starts.get(number) else @text.size)
 }
 
 // Returns the number, from 1, of the line that the byte at `offset` in `text` came from.
 pub fn Document.line_at(self, offset: Int) -> Int {
   claim if 0 <= offset < @text.size { @is_on_line(offset, result) }
 
-  @line_breaks.partition_point(line_break => line_break < offset) + 1
+  @line_starts.partition_point(start => start <= offset)
 }
 
 // LF, CR LF and CR each end a line. The last line needs no ending, unless it's all invisible.

@@ -1,3 +1,5 @@
+fn joined(contents: Str) -> Document { Document("letter", contents, joins_hyphens: true) }
+
 test "each kind of line break is one space, and starts a new line" {
   line_break = each("\n", "\r\n", "\r")
   letter = Document("letter", "a{line_break}é{line_break}{line_break}c")
@@ -22,7 +24,21 @@ test "a byte-order mark isn't part of the text" {
 }
 
 test "a line break is a space even after a soft hyphen" {
-  expect Document("letter", "com\u{ad}\nmon").text == "com mon"
+  expect Document("letter", "com\u{ad}\nmon", joins_hyphens: each(false, true)).text == "com mon"
+}
+
+test "invisible characters don't keep a broken word apart, unless they make a blank line" {
+  expect joined("com\u{ad}-\u{200b} \u{200f}\n\u{feff} \u{200e}mon").text == "common"
+  expect joined("com-\r\u{200b}\nmon").text == "com-  mon"
+}
+
+test "a line separator or a form feed doesn't break a word" {
+  expect joined("a-\u{2028}b-\u{c}c-\u{85}d").text == "a- b- c- d"
+}
+
+test "the two ways to encode what's before a hyphen are read alike" {
+  expect joined("{each("é", "e\u{301}")}-\nx").text == "éx"
+  expect joined("{each("≠", "=\u{338}")}-\nx").text == "≠- x"
 }
 
 test "a line of invisible characters counts as a line, but not after the last break" {
@@ -41,7 +57,11 @@ test "an accent is composed with its letter" {
 
 test "an empty file has no text" { expect Document("letter", "").text == "" }
 
-test "nothing in a file or its name is unsafe to print" (name: Text, contents: Text) {
-  letter = Document(name, contents)
+test "nothing in a file or its name is unsafe to print" (
+  name: Text,
+  contents: Text,
+  joins_hyphens: Bool,
+) {
+  letter = Document(name, contents, joins_hyphens)
   for char in "{letter.name}{letter.text}".chars { expect not char.is_unsafe_to_print() }
 }

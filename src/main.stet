@@ -19,6 +19,7 @@ data Options {
   width: Width = 30,             // columns of context on each side
   ignore_case: Bool,             // treat capital and small letters alike
   whole_words: Bool,             // let no match begin or end inside a word
+  join_hyphens: Bool,            // join words that are broken at the end of a line
   tally: Bool,                   // show how often each form of a phrase was found
 }
 
@@ -35,6 +36,7 @@ Options is cli.Cli {
   width as "-w --width N",
   ignore_case as "-i --ignore-case",
   whole_words as "--whole-words",
+  join_hyphens as "--join-hyphens",
   tally as "--tally"
 }
 
@@ -43,8 +45,10 @@ fn main() -> u8 {
   claim before output.show(shown, layout) {
     any cli.read<Options>(_, _, _, _, _) returned given {
       layout == Layout { width: given.width, has_tally: given.tally }
-        and any add_files(filled, files) returned true {
-          identical(files, given.files) and identical(filled, shown)
+        and any add_files(filled, files, joins_hyphens) returned true {
+          identical(files, given.files)
+            and joins_hyphens == given.join_hyphens
+            and identical(filled, shown)
         }
     }
   }
@@ -71,7 +75,7 @@ fn main() -> u8 {
   // The files are tried even if a list or a table was refused, so that one run names all that need
   // mending.
   var gathered = Concordance(finder)
-  has_files = add_files(edit gathered, options.files)
+  has_files = add_files(edit gathered, options.files, options.join_hyphens)
   if not (is_complete and has_files) { return 1 }
 
   layout = Layout { width: options.width, has_tally: options.tally }
@@ -167,7 +171,7 @@ spec fn are_among(seen: Seen, files: [cli.File], count: Int) -> Bool {
 }
 
 // Reports each file that can't be read, and returns false if there was one.
-fn add_files(edit gathered: Concordance, files: [cli.File]) -> Bool {
+fn add_files(edit gathered: Concordance, files: [cli.File], joins_hyphens: Bool) -> Bool {
   claim result == add_file never failed
   claim if result {
     every io.read(_, _) returned bytes { not bytes.has(0) }
@@ -179,16 +183,18 @@ fn add_files(edit gathered: Concordance, files: [cli.File]) -> Bool {
 
   // Each file is tried once, in order.
   claim add_file.calls.size == files.size
-  claim before add_file(_, _, file) {
-    add_file.calls.size < files.size and identical(file, files[add_file.calls.size])
+  claim before add_file(_, _, file, joins) {
+    add_file.calls.size < files.size
+      and identical(file, files[add_file.calls.size])
+      and joins == joins_hyphens
   }
 
   // A file can only be skipped in favor of one that came before it.
-  claim before add_file(_, earlier, _) { are_among(earlier, files, add_file.calls.size) }
+  claim before add_file(_, earlier, _, _) { are_among(earlier, files, add_file.calls.size) }
 
   var seen = Seen(), has_all = true
   for file in files {
-    add_file(edit gathered, edit seen, file) catch e {
+    add_file(edit gathered, edit seen, file, joins_hyphens) catch e {
       Log.line("concordance: {e}")
       has_all = false
     }
@@ -198,7 +204,7 @@ fn add_files(edit gathered: Concordance, files: [cli.File]) -> Bool {
 }
 
 // Skips a file that's already in `seen`, under any name, so that nothing is counted twice.
-fn add_file(edit gathered: Concordance, edit seen: Seen, file: cli.File) {
+fn add_file(edit gathered: Concordance, edit seen: Seen, file: cli.File, joins_hyphens: Bool) {
   // The file is read unless an earlier name leads to it now, and no other file is marked as seen.
   claim if succeeds {
     input.read returned _ or any io.is_same_file(first, second) returned true {
@@ -213,7 +219,10 @@ fn add_file(edit gathered: Concordance, edit seen: Seen, file: cli.File) {
   // What's read is added under the file's name, and nothing else changes.
   claim every input.read(path) returned contents {
     path == file.path()
-      and identical(gathered.documents, old gathered.documents + [Document(file.text(), contents)])
+      and identical(
+        gathered.documents,
+        old gathered.documents + [Document(file.text(), contents, joins_hyphens)],
+      )
   }
 
   claim input.read returned _ or identical(gathered, old gathered)
@@ -225,5 +234,5 @@ fn add_file(edit gathered: Concordance, edit seen: Seen, file: cli.File) {
   if seen.get(identity) is some(earlier) and io.is_same_file(earlier.path(), file.path()) { return }
 
   seen[identity] = file
-  gathered.add(Document(file.text(), input.read(file.path())))
+  gathered.add(Document(file.text(), input.read(file.path()), joins_hyphens))
 }

@@ -1,14 +1,6 @@
 // Runs the real main with tables of spellings, on a simulated machine.
-import server/scenarios { CommandResult, run_command }
-import ./main
-
-fn run_with(files: [(Str, [u8])], arguments: Str) -> CommandResult {
-  var outcome = CommandResult {}
-  scenarios.run(main.main, autostart: false, files: files, () => outcome = run_command(arguments))
-  outcome
-}
-
-fn printed(lines: [Str]) -> CommandResult { CommandResult { stdout: lines.join("\n") + "\n" } }
+import server/scenarios { CommandResult }
+import ./commands { printed, run_with }
 
 fn refused(messages: [Str]) -> CommandResult {
   CommandResult { exit_code: 1, stderr: messages.map(text => "concordance: {text}\n").join("") }
