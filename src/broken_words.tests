@@ -133,3 +133,64 @@ test "a row keeps its own line, in a broken word and after it" with scenarios {
     "  a:4   [o]",
   ])
 }
+
+// The last six are letters that Unicode composes with one another, in Korean and in Kirat Rai.
+table Piece | text: Str   | is_letter: Bool {
+  small     | "e"         | true
+  capital   | "E"         | true
+  space     | " "         | false
+  hyphen    | "-"         | false
+  line_feed | "\n"        | false
+  accent    | "\u{301}"   | false
+  initial   | "\u{1112}"  | true
+  vowel     | "\u{1161}"  | true
+  final     | "\u{11ab}"  | true
+  kirat_aa  | "\u{16d63}" | true
+  kirat_e   | "\u{16d67}" | true
+  kirat_ai  | "\u{16d68}" | true
+}
+
+// Each number picks from one of the lists in `text`.
+data Wrap { hyphen: u8, before: u8, ending: u8, after: u8 }
+
+fn pick(choices: [Str], number: u8) -> Text { choices[Int(number) % choices.size] }
+
+fn Wrap.text(self) -> Text {
+  spaces = ["", " ", "\t\u{a0}", "\u{c}\u{200b}\u{2028}"]
+  pick(["-", "\u{2010}", "¬"], @hyphen)
+    + pick(spaces, @before)
+    + pick(["\n", "\r\n", "\r"], @ending)
+    + pick(spaces, @after)
+}
+
+test "breaking words between their letters changes no count and no tally" (
+  pieces: List<(Piece, Wrap?)>,
+  ignores_case: Bool,
+  needs_whole_words: Bool,
+) with scenarios {
+  var whole = "", broken = "", list = "e\n"
+  for at, (piece, drawn) in pieces {
+    if at > 0 and pieces[at - 1].0.is_letter and piece.is_letter and drawn is some(wrap) {
+      broken.add(wrap.text())
+    }
+
+    whole.add(piece.text)
+    broken.add(piece.text)
+
+    // Every run of up to three pieces is a phrase.
+    for start in max(at - 2, 0)..=at {
+      list.add(pieces[start..at + 1].map(((part, _)) => part.text).join("") + "\n")
+    }
+  }
+
+  var arguments = "--join-hyphens --tally -s table -f list a"
+  if ignores_case { arguments.add(" -i") }
+  if needs_whole_words { arguments.add(" --whole-words") }
+  counts = [whole, broken].map(text => {
+    outcome = run_with([("table", "e: ee, 하"), ("list", list), ("a", text)], arguments)
+    expect outcome.exit_code == 0
+    outcome.stdout.lines().filter(line => not line.starts_with("  a:")).join("\n")
+  })
+
+  expect counts[1] == counts[0]
+}

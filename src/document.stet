@@ -41,6 +41,13 @@ spec fn kept_of(lines: [Text], at: Int, joins_hyphens: Bool) -> [u8] {
   if at == lines.size - 1 { line[start..] } else { line[start..] + " " }
 }
 
+spec fn composes_at_break(lines: [Text], joins_hyphens: Bool) -> Bool {
+  any at, line in lines {
+    break_after(lines, at - 1, joins_hyphens) is some(before)
+      and hyphens.may_compose(line[before.start..])
+  }
+}
+
 // The text is what's kept of each line in turn, and nothing else.
 spec fn Document.has_only_lines(self, joins_hyphens: Bool) -> Bool {
   every at, start in @line_starts {
@@ -55,7 +62,7 @@ pub fn Document.new(name: Str, contents: Str, joins_hyphens: Bool = false) -> Do
   // It has each of the file's lines, in order.
   claim result.lines.size == split_lines(contents).size
   claim every at, line in split_lines(contents) { result.lines[at] == prepare(line) }
-  claim result.has_only_lines(joins_hyphens)
+  claim composes_at_break(result.lines, joins_hyphens) or result.has_only_lines(joins_hyphens)
   claim joins_hyphens or result.text == result.lines.join(" ")
 
   var text = "", line_starts = List<Int>(), lines: ProofOnly<List<Text>> = proof_only([])
@@ -66,7 +73,13 @@ pub fn Document.new(name: Str, contents: Str, joins_hyphens: Bool = false) -> Do
     after = if joins_hyphens { hyphens.break_between(line, next) } else { none }
 
     line_starts.push(text.size)
-    text.add(line[(before?.start else 0)..(after?.end else line.size)])
+    kept = line[(before?.start else 0)..(after?.end else line.size)]
+    if before is not none and hyphens.may_compose(kept) {
+      add_composed(edit text, kept)
+    } else {
+      text.add(kept)
+    }
+
     if after is none and index + 1 < given.size { text.push(' ') }
 
     lines = proof_only(lines + [line])
@@ -75,6 +88,18 @@ pub fn Document.new(name: Str, contents: Str, joins_hyphens: Bool = false) -> Do
   }
 
   Document { name: display.one_line(name), text, lines, line_starts }
+}
+
+// Adds the second half of a word, and composes it with the last letter of the first. What they make
+// takes that letter's place and size, so no line's start moves.
+fn add_composed(edit text: Text, half: Str) {
+  claim text.size >= (old text).size
+  claim if display.is_safe(old text) { display.is_safe(text) }
+
+  size = text.size
+  last = text.pop() else panic("a broken word has no first half")
+  text.add(prepare("{last}{half}"))
+  if text.size < size { panic("composing made a letter shorter") }
 }
 
 // The space that stands for a line's end counts as part of that line.

@@ -41,6 +41,16 @@ test "the two ways to encode what's before a hyphen are read alike" {
   expect joined("{each("≠", "=\u{338}")}-\nx").text == "≠- x"
 }
 
+test "a syllable is composed across breaks, and is on the line where it starts" {
+  letter = joined("\u{1112}-\n\u{1161}-\n \u{11ab}글-\n\u{1161}")
+  expect letter.text == "한글\u{1161}"
+  expect [0, 3, 6].map(offset => letter.line_at(offset)) == [1, 3, 4]
+}
+
+test "composing across a break can change the letters further on" {
+  expect joined("\u{16d67}-\n\u{16d68}\u{16d68}").text == "\u{16d68}\u{16d68}\u{16d67}"
+}
+
 test "a line of invisible characters counts as a line, but not after the last break" {
   letter = Document("letter", "a\r\u{200b}\nb\n\u{200b}")
   expect letter.text == "a  b"

@@ -9,6 +9,13 @@ pub fn break_between(line: Str, next: Str) -> Break? {
   Break { end: try half_end(line), start: try half_start(next) }
 }
 
+// A second half that begins with one of these may compose with the first. They're
+// the vowels and finals among Korean's jamo, and two vowels of Kirat Rai.
+pub fn may_compose(half: Str) -> Bool {
+  half.chars.first() is some(first)
+    and first is '\u{1161}'..='\u{1175}' | '\u{11a8}'..='\u{11c2}' | '\u{16d67}' | '\u{16d68}'
+}
+
 fn is_hyphen(char: Char) -> Bool { char is '-' | '\u{2010}' | '¬' }
 
 fn is_letter_or_mark(char: Char) -> Bool {

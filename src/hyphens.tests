@@ -45,3 +45,19 @@ test "each part of a broken word may be just the code points that README.md give
 
   expect hyphens == "-¬\u{2010}"
 }
+
+test "no other letter composes with what's before it, and none changes the size of that" {
+  chars = List.filled_by(0x110000, code => code).filter_map(code => Char.of(u32(code)))
+  var later_parts = Set<Char>()
+  for char in chars {
+    parts = unicode.nfd("{char}").char_list()
+    for part in parts[1..].filter(later => unicode.is_letter(later)) {
+      later_parts.add(part)
+      expect char.utf8_size() == parts[0].utf8_size()
+    }
+  }
+
+  for char in chars.filter(letter => unicode.is_letter(letter)) {
+    expect may_compose("{char}") == later_parts.has(unicode.nfd("{char}").char_list()[0])
+  }
+}
