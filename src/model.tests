@@ -23,6 +23,7 @@ table Symbol      | written: Str     | shown: Str | small: Str | columns: Int {
   no_width        | "\u{2061}"       | "\u{2061}" | "\u{2061}" | 0
   escape          | "\u{1b}"         | "\u{fffd}" | "\u{fffd}" | 1
   underline       | "\u{332}"        | "\u{332}"  | "\u{332}"  | 0
+  hyphen          | "-"              | "-"        | "-"        | 1
   byte_order_mark | "\u{feff}"       | ""         | ""         | 0
   right_to_left   | "\u{202e}"       | ""         | ""         | 0
   parted_accent   | "E\u{ad}\u{301}" | "É"        | "é"        | 1
@@ -40,6 +41,7 @@ data Request {
   width: Int,
   ignores_case: Bool,
   needs_whole_words: Bool = false,
+  joins_hyphens: Bool = false,
   has_tally: Bool = false,
   tables: List<List<TableLine>> = [],
 }
@@ -51,8 +53,10 @@ fn Symbol.is_invisible(self) -> Bool { @shown == "" }
 fn Symbol.ends_line(self) -> Bool { self is :line_feed | :crlf | :lone_cr }
 
 fn Symbol.is_in_words(self) -> Bool {
-  not (@is_blank() or @is_invisible() or self is :no_width | :escape)
+  not (@is_blank() or @is_invisible() or self is :no_width | :escape | :hyphen)
 }
+
+fn Symbol.is_letter(self) -> Bool { @is_in_words() and self is not :underline }
 
 fn Symbol.searched(self, ignores_case: Bool) -> Str {
   if ignores_case { @small } else { @shown }
@@ -73,6 +77,30 @@ fn text_of(contents: [Symbol]) -> List<Symbol> {
 
   if text.last() is some(last) and last.ends_line() { _ = text.pop() }
   text
+}
+
+// Returns where the word goes on, if it's broken by a hyphen at this position.
+fn resumption(text: [Symbol], at: Int) -> Int? {
+  if text[at] is not :hyphen or at == 0 { return none }
+  if not (text[at - 1].is_letter() or text[at - 1] is :underline) { return none }
+
+  next = at + 1 + try text[at + 1..].find_where(symbol => not symbol.is_blank())
+  line_breaks = text[at..next].count(symbol => symbol.ends_line())
+  if line_breaks == 1 and text[next].is_letter() { next } else { none }
+}
+
+// Returns the symbols that are searched and shown, and the number of each one's line.
+fn Request.read(self, file: File) -> (List<Symbol>, List<Int>) {
+  text = text_of(file.contents)
+  var kept = List<Symbol>(), numbers = List<Int>(), at = 0
+  while at < text.size {
+    if @joins_hyphens and resumption(text, at) is some(next) { at = next }
+    kept.push(text[at])
+    numbers.push(text[..at].count(symbol => symbol.ends_line()) + 1)
+    at += 1
+  }
+
+  (kept, numbers)
 }
 
 // A mark belongs to whatever is before it, unless that's `no_width`.
@@ -170,7 +198,7 @@ fn Request.matches(self, text: [Symbol], phrase: [Symbol]) -> List<(Int, Int)> {
 }
 
 fn Request.rows_in(self, file: File, phrase: [Symbol]) -> List<Row> {
-  text = text_of(file.contents)
+  (text, line_numbers) = @read(file)
   var rows = List<Row>()
   for (position, last_position) in @matches(text, phrase) {
     var start = position, end = last_position
@@ -181,7 +209,7 @@ fn Request.rows_in(self, file: File, phrase: [Symbol]) -> List<Row> {
     while columns(text[first..start]) > @width or is_inside_character(text, first) { first += 1 }
     while columns(text[end..last]) > @width or is_inside_character(text, last) { last -= 1 }
     rows.push(Row {
-      place: "{file.name}:{text[..position].count(symbol => symbol.ends_line()) + 1}",
+      place: "{file.name}:{line_numbers[position]}",
       before: copy text[first..start],
       rest: "[{show(text[start..end])}]{show(text[end..last])}",
       form: form_of(text[start..end]),
@@ -235,10 +263,16 @@ fn Request.group(self, phrase: [Symbol]) -> Text {
 fn Request.arguments(self) -> Text {
   var arguments = "-w {@width}{if @ignores_case { " -i" } else { "" }}"
   if @needs_whole_words { arguments.add(" --whole-words") }
+  if @joins_hyphens { arguments.add(" --join-hyphens") }
   if @has_tally { arguments.add(" --tally") }
   if not @list.is_empty() { arguments.add(" -f list") }
   for number in 0..@tables.size { arguments.add(" -s table{number}") }
-  for typed in @typed { arguments.add(" -p '{written(typed)}'") }
+  for typed in @typed {
+    // A value that starts with a dash has to be joined to its option.
+    option = if typed.first() == Symbol.hyphen { "--phrase=" } else { "-p " }
+    arguments.add(" {option}'{written(typed)}'")
+  }
+
   for file in @files { arguments.add(" {file.name}") }
   arguments
 }
@@ -366,6 +400,64 @@ test "the output with tables of spellings matches the model" (
 
 fn spelled(words: [List<Symbol>], numbers: Words) -> List<Symbol> {
   numbers.flat_map(number => words[number] + [Symbol.space])
+}
+
+// A line is drawn in parts, so that it often ends with a broken word or with something close to
+// one.
+data Line { start: Spelling, has_hyphen: Bool, end: Letter?, ending: Ending }
+
+test "the output for files with broken words matches the model" (
+  drawn: [Symbol; 3],
+  lines: List<Line>,
+  width: SmallWidth,
+  ignores_case: Bool,
+  needs_whole_words: Bool,
+  joins_hyphens: Bool,
+) with scenarios {
+  alphabet = [Symbol.s, drawn[0], drawn[1], drawn[2], :space]
+  var contents = List<Symbol>()
+  for line in lines {
+    contents.append(line.start.map(letter => alphabet[letter]))
+    if line.has_hyphen { contents.push(:hyphen) }
+    if line.end is some(letter) { contents.push(alphabet[letter]) }
+    contents.push(line.ending.symbol)
+  }
+
+  // The file is its own list, whose lines aren't joined.
+  expect_model_output(Request {
+    files: [File { name: "a", contents }],
+    typed: [[:s], [:s, :s], [:hyphen]],
+    list: contents,
+    width,
+    ignores_case,
+    needs_whole_words,
+    joins_hyphens,
+    has_tally: true,
+    tables: [[TableLine { word: [:s, :s], spellings: [[:s, :hyphen, :s], [:s, :s, :s]] }]],
+  })
+}
+
+test "every pair of symbols in or around a broken word matches the model" with scenarios {
+  word: List<Symbol> = [:s, :hyphen, :line_feed, :s]
+  first = each(Symbol.all)
+  var files = List<File>()
+  for second in Symbol.all {
+    for later in 0..=word.size {
+      for earlier in 0..=later {
+        contents = word[..earlier] + [first] + word[earlier..later] + [second] + word[later..]
+        files.push(File { name: "{second.name}-{earlier}-{later}", contents })
+      }
+    }
+  }
+
+  expect_model_output(Request {
+    files,
+    typed: [[:s]],
+    list: [],
+    width: 6,
+    ignores_case: true,
+    joins_hyphens: true,
+  })
 }
 
 // Drawn files seldom have a rare pair at their very start or end, so this tries them all.
