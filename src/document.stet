@@ -8,11 +8,12 @@ part proofs/document
 const line_endings = ascii_set("\r\n")
 
 // `text` is the whole file on one line, and `line_starts` has the offset in it where each of the
-// file's lines begins.
+// file's lines begins. `joins` has the word that's joined at the end of each line, if there's one.
 pub type Document {
   pub readonly name: Text,
   pub readonly text: Text,
-  pub readonly lines: ProofOnly<List<Text>>,
+  pub readonly lines: ProofOnly<List<List<u8>>>,
+  joins: ProofOnly<List<Break?>>,
   line_starts: List<Int>,
 }
   claim display.is_safe(@name) and display.is_safe(@text)
@@ -25,56 +26,80 @@ spec fn divide(line_starts: [Int], size: Int) -> Bool {
     and every start in line_starts { 0 <= start <= size }
 }
 
-// The word that's to be joined after the line with this index, if there's one.
-spec fn break_after(lines: [Text], at: Int, joins_hyphens: Bool) -> Break? {
-  if not (joins_hyphens and 0 <= at < lines.size - 1) { return none }
-  hyphens.break_between(lines[at], lines[at + 1])
+// `piece` is all of the line and a space, except for what's taken out where a word is joined.
+spec fn is_kept_of(piece: [u8], lines: [[u8]], joins: [Break?], at: Int, count: Int) -> Bool {
+  line = lines.get(at) else return false
+  after = joins.get(at) else return false
+  start = (joins.get(at - 1) else none)?.start else 0
+  kept = line.slice(start, after?.end else line.size) else return false
+  piece == if after is none and at < count - 1 { kept + " " } else { kept }
 }
 
-// What a line puts in the text. That's all of it and a space, except at a word that's joined.
-spec fn kept_of(lines: [Text], at: Int, joins_hyphens: Bool) -> [u8] {
-  require 0 <= at < lines.size
-
-  line = lines[at].bytes
-  start = break_after(lines, at - 1, joins_hyphens)?.start else 0
-  if break_after(lines, at, joins_hyphens) is some(after) { return line[start..after.end] }
-  if at == lines.size - 1 { line[start..] } else { line[start..] + " " }
-}
-
-spec fn composes_at_break(lines: [Text], joins_hyphens: Bool) -> Bool {
-  any at, line in lines {
-    break_after(lines, at - 1, joins_hyphens) is some(before)
-      and hyphens.may_compose(line[before.start..])
+// The text is what's kept of each line in turn, and nothing else. The file has `count` lines.
+spec fn has_only(
+  text: [u8],
+  line_starts: [Int],
+  lines: [[u8]],
+  joins: [Break?],
+  count: Int,
+) -> Bool {
+  every at, start in line_starts {
+    text.slice(start, line_starts.get(at + 1) else text.size) is some(piece)
+      and is_kept_of(piece, lines, joins, at, count)
   }
 }
 
-// The text is what's kept of each line in turn, and nothing else.
-spec fn Document.has_only_lines(self, joins_hyphens: Bool) -> Bool {
-  every at, start in @line_starts {
-    @text.bytes[start..@line_starts.get(at + 1) else @text.size]
-      == kept_of(@lines, at, joins_hyphens)
-  }
+spec fn may_compose(joins: [Break?]) -> Bool {
+  joins.any(join => join is some(word) and word.may_compose)
 }
 
 pub fn Document.new(name: Str, contents: Str, joins_hyphens: Bool = false) -> Document {
   claim utf8_chars(result.name) == display.shown_codes(name)
 
   // It has each of the file's lines, in order.
-  claim result.lines.size == split_lines(contents).size
+  claim result.lines.size == split_lines(contents).size == result.joins.size
   claim every at, line in split_lines(contents) { result.lines[at] == prepare(line) }
-  claim composes_at_break(result.lines, joins_hyphens) or result.has_only_lines(joins_hyphens)
-  claim joins_hyphens or result.text == result.lines.join(" ")
 
-  var text = "", line_starts = List<Int>(), lines: ProofOnly<List<Text>> = proof_only([])
+  // Every broken word is joined if that's asked for, and none is otherwise.
+  claim every at, line in split_lines(contents) {
+    next = split_lines(contents).get(at + 1) else ""
+    result.joins[at]
+      == if joins_hyphens { hyphens.break_between(prepare(line), prepare(next)) } else { none }
+  }
+
+  // Nothing else is taken out. Letters that compose across a break are left to the tests.
+  claim joins_hyphens or result.text == result.lines.join(" ")
+  claim may_compose(result.joins)
+    or has_only(result.text, result.line_starts, result.lines, result.joins, result.lines.size)
+
+  var text = "", line_starts = List<Int>()
+  spec var lines: List<List<u8>> = []
+  spec var joins: List<Break?> = []
   given = split_lines(contents)
   var line = prepare(given.first() else ""), before: Break? = none
   for index in 0..given.size {
+    invariant line_starts.size == index and lines.size == index and joins.size == index
+    invariant divide(line_starts, text.size) and display.is_safe(text)
+    invariant line == prepare(given.get(index) else "")
+      and display.is_safe(line)
+      and before == (joins.last() else none)
+    invariant every at in 0..index { lines[at] == prepare(given[at]) }
+    invariant every at in 0..index {
+      joins[at]
+        == join_between(prepare(given[at]), prepare(given.get(at + 1) else ""), joins_hyphens)
+    }
+
+    invariant joins_hyphens
+      or before is none and text == lines.join(" ") + if 0 < index < given.size { " " } else { "" }
+    invariant may_compose(joins) or has_only(text, line_starts, lines, joins, given.size)
+
     next = prepare(given.get(index + 1) else "")
-    after = if joins_hyphens { hyphens.break_between(line, next) } else { none }
+    after = join_between(line, next, joins_hyphens)
 
     line_starts.push(text.size)
     kept = line[(before?.start else 0)..(after?.end else line.size)]
-    if before is not none and hyphens.may_compose(kept) {
+    proof display.part_is_safe(line, before?.start else 0, after?.end else line.size)
+    if before is some(word) and word.may_compose {
       add_composed(edit text, kept)
     } else {
       text.add(kept)
@@ -82,12 +107,23 @@ pub fn Document.new(name: Str, contents: Str, joins_hyphens: Bool = false) -> Do
 
     if after is none and index + 1 < given.size { text.push(' ') }
 
-    lines = proof_only(lines + [line])
+    spec lines = lines + [line.bytes]
+    spec joins = joins + [after]
     line = next
     before = after
   }
 
-  Document { name: display.one_line(name), text, lines, line_starts }
+  Document {
+    name: display.one_line(name),
+    text,
+    lines: proof_only(lines),
+    joins: proof_only(joins),
+    line_starts,
+  }
+}
+
+fn join_between(line: Str, next: Str, joins_hyphens: Bool) -> Break? {
+  if joins_hyphens { hyphens.break_between(line, next) } else { none }
 }
 
 // Adds the second half of a word, and composes it with the last letter of the first. What they make
@@ -98,6 +134,7 @@ fn add_composed(edit text: Text, half: Str) {
 
   size = text.size
   last = text.pop() else panic("a broken word has no first half")
+  proof if display.is_safe(old text) { display.part_is_safe(old text, 0, text.size) }
   text.add(prepare("{last}{half}"))
   if text.size < size { panic("composing made a letter shorter") }
 }

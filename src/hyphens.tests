@@ -1,5 +1,5 @@
 test break_between {
-  "the com- ", "  mon good" => Break { end: 7, start: 2 }
+  "the com- ", "  mon good" => Break { end: 7, start: 2, may_compose: false }
   "the com", "mon good"     => none
   "the com-", ""            => none
 }

@@ -148,7 +148,7 @@ proof fn encoded_splits(first: [Char], second: [Char]) {
   if second.size > 0 { encoded_splits(first, second[..second.size - 1]) }
 }
 
-proof fn cut_by_bytes(text: Str, at: Size) {
+pub proof fn cut_by_bytes(text: Str, at: Size) {
   require text.is_boundary(at)
   claim text.chars.remaining() == text[..at].chars.remaining() + text[at..].chars.remaining()
   claim size_in_bytes(text[..at].chars.remaining()) == at
