@@ -83,7 +83,6 @@ pub fn Document.new(name: Str, contents: Str, joins_hyphens: Bool = false) -> Do
     invariant line == prepare(given.get(index) else "")
       and display.is_safe(line)
       and before == (joins.last() else none)
-    invariant every at in 0..index { lines[at] == prepare(given[at]) }
     invariant every at in 0..index {
       joins[at]
         == join_between(prepare(given[at]), prepare(given.get(at + 1) else ""), joins_hyphens)

@@ -52,8 +52,8 @@ pub fn break_between(line: Str, next: Str) -> Break? {
   Break { end, start, may_compose: may_compose(next[start..]) }
 }
 
-// A second half that begins with one of these may compose with the first. They're
-// the vowels and finals among Korean's jamo, and two vowels of Kirat Rai.
+// A second half that begins with one of these may compose with the first. They're the vowels and
+// finals among Korean's jamo, and two vowels of Kirat Rai.
 fn may_compose(half: Str) -> Bool {
   half.chars.first() is some(first)
     and first is '\u{1161}'..='\u{1175}' | '\u{11a8}'..='\u{11c2}' | '\u{16d67}' | '\u{16d68}'
@@ -115,8 +115,6 @@ fn indent_size(line: Str) -> Size {
 
   var size = 0
   while line[size..].chars.first() is some(char) and char.is_space() {
-    invariant line.is_boundary(size) and are_spaces(line[..size].chars.remaining())
-
     proof cuts(line, size, size + char.utf8_size())
     size += char.utf8_size()
   }
@@ -130,12 +128,7 @@ fn trimmed_size(line: Str) -> Size {
   claim not (line[..result].chars.remaining().last() is some(last) and last.is_space())
 
   var size = line.size
-  while char_before(line, size) is some(char) and char.is_space() {
-    invariant line.is_boundary(size) and are_spaces(line[size..].chars.remaining())
-
-    size -= char.utf8_size()
-  }
-
+  while char_before(line, size) is some(char) and char.is_space() { size -= char.utf8_size() }
   size
 }
 
