@@ -48,6 +48,27 @@ head -c 500000 /dev/zero | tr '\0' a > line.txt
 "$PROGRAM" -p aa line.txt > out
 test "$(grep -c -F '[aa]' out)" = 499999
 
+# Breaking three words in every pair of lines changes no count, and each row has its own line.
+awk '{
+  sub(/Common Good/, "Com-\n  mon Go-\nod")
+  sub(/obliges/, "ob¬ \r\nli-\nges")
+  print
+}' letters.txt > broken.txt
+"$PROGRAM" --join-hyphens --tally -i -w 5 -p 'the common good faith obliges' broken.txt > out
+cat > expected <<'END'
+the common good faith obliges (250,000 occurrences)
+  = The Common Good faith obliges (250,000)
+  broken.txt:1        d to [The Common Good faith obliges] me t
+  broken.txt:1499995  d to [The Common Good faith obliges] me t
+END
+sed -n '1,3p; 250002,$p' out | diff expected -
+
+# Nor may the work for each break depend on the length of its word, even if its letters compose.
+awk 'BEGIN { for (i = 0; i < 500000; i++) print "\341\204\222-\n\341\205\241-" }' > word.txt
+"$PROGRAM" --join-hyphens -w 0 -p '하' word.txt > out
+test "$(head -n 1 out)" = '하 (500,000 occurrences)'
+test "$(tail -n 1 out)" = '  word.txt:999999  [하]'
+
 # Invisible characters change nothing, even 20 MB of them in one run.
 shy=$(printf '\302\255')
 {
