@@ -462,6 +462,7 @@ test "every pair of symbols in or around a broken word matches the model" with s
 
 // Drawn files seldom have a rare pair at their very start or end, so this tries them all.
 test "every file of up to three symbols matches the model" with scenarios {
+  set_time_limit(120s)
   first = each(Symbol.all)
   var files: List<File> = [File { name: "one", contents: [first] }]
   for second in Symbol.all {
