@@ -24,6 +24,8 @@ table Symbol      | written: Str     | shown: Str | small: Str | columns: Int {
   escape          | "\u{1b}"         | "\u{fffd}" | "\u{fffd}" | 1
   underline       | "\u{332}"        | "\u{332}"  | "\u{332}"  | 0
   hyphen          | "-"              | "-"        | "-"        | 1
+  apostrophe      | "'"              | "'"        | "'"        | 1
+  curly           | "’"              | "’"        | "’"        | 1
   byte_order_mark | "\u{feff}"       | ""         | ""         | 0
   right_to_left   | "\u{202e}"       | ""         | ""         | 0
   parted_accent   | "E\u{ad}\u{301}" | "É"        | "é"        | 1
@@ -52,14 +54,16 @@ fn Symbol.is_blank(self) -> Bool { @shown == " " or self is :no_break_space }
 fn Symbol.is_invisible(self) -> Bool { @shown == "" }
 fn Symbol.ends_line(self) -> Bool { self is :line_feed | :crlf | :lone_cr }
 
+fn Symbol.is_punctuation(self) -> Bool { self is :hyphen | :apostrophe | :curly }
+
 fn Symbol.is_in_words(self) -> Bool {
-  not (@is_blank() or @is_invisible() or self is :no_width | :escape | :hyphen)
+  not (@is_blank() or @is_invisible() or @is_punctuation() or self is :no_width | :escape)
 }
 
 fn Symbol.is_letter(self) -> Bool { @is_in_words() and self is not :underline }
 
 fn Symbol.searched(self, ignores_case: Bool) -> Str {
-  if ignores_case { @small } else { @shown }
+  if self is :curly { "'" } else if ignores_case { @small } else { @shown }
 }
 
 fn written(symbols: [Symbol]) -> Text { symbols.map(symbol => symbol.written).join("") }
@@ -270,7 +274,7 @@ fn Request.arguments(self) -> Text {
   for typed in @typed {
     // A value that starts with a dash has to be joined to its option.
     option = if typed.first() == Symbol.hyphen { "--phrase=" } else { "-p " }
-    arguments.add(" {option}'{written(typed)}'")
+    arguments.add(" {option}\"{written(typed)}\"")
   }
 
   for file in @files { arguments.add(" {file.name}") }

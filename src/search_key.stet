@@ -64,6 +64,18 @@ spec fn encoded(letters: [Char]) -> [u8] {
 
 pub spec fn key_of(chars: [Char], case: Case) -> [u8] { encoded(letters_of(chars, case)) }
 
+// Changing one apostrophe to another never changes a key.
+pub proof fn apostrophes_are_alike(one: [Char], other: [Char], case: Case) {
+  require one.size == other.size
+  require every at, char in one {
+    char == other[at] or char is '\'' | '’' | '‘' and other[at] is '\'' | '’' | '‘'
+  }
+
+  claim key_of(one, case) == key_of(other, case)
+
+  letters_are_alike(one, other, case)
+}
+
 // A match can begin or end after the first `count` characters, unless the next is part of the same
 // letter or run of spaces.
 spec fn can_cut(chars: [Char], count: Int, case: Case) -> Bool {

@@ -13,6 +13,17 @@ spec fn lead_back_inside(anchors: [Anchor], chars: [Char], case: Case, size: Int
   }
 }
 
+proof fn letters_are_alike(one: [Char], other: [Char], case: Case) {
+  require one.size == other.size
+  require every at, char in one {
+    char == other[at] or char is '\'' | '’' | '‘' and other[at] is '\'' | '’' | '‘'
+  }
+
+  claim letters_of(one, case) == letters_of(other, case)
+
+  if one.size > 0 { letters_are_alike(one[..one.size - 1], other[..one.size - 1], case) }
+}
+
 // Whatever is found in the key is a match in the original.
 pub proof fn found_is_match(key: SearchKey, wanted: [u8], at: Int) {
   require is_utf8(wanted), wanted.size > 0, appears_at(key.text, wanted, at)
