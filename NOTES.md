@@ -24,6 +24,8 @@ None.
     changes a heading's count or a tally.
 12. `--join-hyphens` takes out nothing but those hyphens, their line breaks and the white space
     around those breaks. Without it, no word is joined.
+13. Changing one of the three apostrophes to another, in a file, a phrase or a table, never changes
+    a heading's count.
 
 ## Other rules
 - The width counts columns on the screen. So `é` takes 1 and `善` takes 2, whatever their size in
@@ -52,8 +54,8 @@ None.
   controls as U+FFFD.
 - Files and phrases are put in Unicode's composed form (NFC), so the two encodings of `é` match
   each other, even if an invisible character stood between the letter and its accent.
-- Accents and punctuation matter, but a match may stop before an accent that Unicode doesn't compose
-  with its letter. So "cafe" isn't listed in "café", but Yoruba "ọkọ" is listed in "ọkọ̀".
+- Accents matter, but a match may stop before an accent that Unicode doesn't compose with its
+  letter. So "cafe" isn't listed in "café", but Yoruba "ọkọ" is listed in "ọkọ̀".
 - Ignoring case works in every alphabet, one letter for one: `ſ` matches `s`, but `ß` doesn't match
   `ss`. `H̱` matches `ẖ`, though Unicode has a composed form of only the small letter. Such a letter
   with a further accent, as in `J̣̌` and `ǰ̣`, may not match its other case.

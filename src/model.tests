@@ -241,7 +241,7 @@ fn tally_lines(forms: [Text]) -> Text {
   for times in reverse 1..=forms.size {
     for at, form in forms {
       if forms.find(form) == at and forms.count(other => other == form) == times {
-        lines.add("  = {form} ({times})\n")
+        lines.add("  = {form} ({times.with_commas()})\n")
       }
     }
   }
@@ -251,7 +251,8 @@ fn tally_lines(forms: [Text]) -> Text {
 
 fn Request.group(self, phrase: [Symbol]) -> Text {
   rows = @files.flat_map(file => @rows_in(file, phrase))
-  var lines = "{show(phrase)} ({rows.size} occurrence{if rows.size == 1 { "" } else { "s" }})\n"
+  noun = if rows.size == 1 { "occurrence" } else { "occurrences" }
+  var lines = "{show(phrase)} ({rows.size.with_commas()} {noun})\n"
   if @has_tally { lines.add(tally_lines(rows.map(row => row.form))) }
 
   place_columns = rows.map(row => row.place.size).max() else 0

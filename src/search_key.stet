@@ -12,6 +12,11 @@ fn fold(char: Char) -> Char {
   if char is 'İ' | 'ı' { 'i' } else { unicode.fold_char(char) }
 }
 
+// What stands for this character in a key, unless it's white space.
+fn letter_for(char: Char, case: Case) -> Char {
+  if char is '’' | '‘' { '\'' } else if case is :ignored { fold(char) } else { char }
+}
+
 // The marks that Unicode composes with Latin, Greek and Cyrillic letters.
 fn is_accent(char: Char) -> Bool { char is '\u{300}'..='\u{36f}' }
 
@@ -30,7 +35,8 @@ fn composed(letter: Char, accent: Char) -> Char? {
   char
 }
 
-// Each run of white space is one space. If case is ignored, letters are folded and composed again.
+// Each run of white space is one space, and each apostrophe is straight. If case is ignored,
+// letters are folded and composed again.
 spec fn letters_of(chars: [Char], case: Case) -> [Char] {
   claim (result.size == 0) == (chars.size == 0)
 
@@ -40,7 +46,7 @@ spec fn letters_of(chars: [Char], case: Case) -> [Char] {
   if accented(letters, last, case) is some(letter) {
     letters[..letters.size - 1] + [letter]
   } else if not last.is_space() {
-    letters + [if case is :ignored { fold(last) } else { last }]
+    letters + [letter_for(last, case)]
   } else if ends_in_space(earlier) {
     letters
   } else {
@@ -197,7 +203,7 @@ pub fn SearchKey.new(original: Str, case: Case) -> SearchKey {
       held = both
     } else if not (follows_space and char.is_space()) {
       if held is some(letter) { push_letter(edit text, edit anchors, letter, in_original) }
-      held = if char.is_space() { ' ' } else if case is :ignored { fold(char) } else { char }
+      held = if char.is_space() { ' ' } else { letter_for(char, case) }
     }
 
     follows_space = char.is_space()

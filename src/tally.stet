@@ -1,11 +1,39 @@
 // Counts how often each form of a phrase was found.
 import ./display
-import ./search_key { SearchKey }
 
 pub data Count { form: Text, times: Int }
 
 // A row's form is the text in its brackets, with each run of white space as one space.
-spec fn form_of(bracketed: Str) -> [u8] { search_key.key_of(bracketed.chars.remaining(), :matters) }
+spec fn form_of(bracketed: Str) -> [u8] { single_spaced(bracketed.chars.remaining()) }
+
+spec fn single_spaced(chars: [Char]) -> [u8] {
+  last = chars.last() else return []
+  earlier = chars[..chars.size - 1]
+  if not last.is_space() { return single_spaced(earlier) + "{last}" }
+  if ends_in_space(earlier) { single_spaced(earlier) } else { single_spaced(earlier) + " " }
+}
+
+spec fn ends_in_space(chars: [Char]) -> Bool { chars.last() is some(last) and last.is_space() }
+
+fn form_in(bracketed: Str) -> Text {
+  claim result == form_of(bracketed)
+  claim if display.is_safe(bracketed) { display.is_safe(result) }
+
+  proof if display.is_safe(bracketed) { display.chars_are_safe(bracketed) }
+  var form = "", follows_space = false
+  spec var done: [Char] = []
+  for char in bracketed.chars {
+    invariant done + _rest.chars.remaining() == bracketed.chars.remaining()
+    invariant form == single_spaced(done) and follows_space == ends_in_space(done)
+    invariant if display.is_safe(bracketed) { display.is_safe(form) }
+
+    if not char.is_space() { form.push_char(char) } else if not follows_space { form.push(' ') }
+    follows_space = char.is_space()
+    spec done = done + [char]
+  }
+
+  form
+}
 
 // The first row with this form, or else the end of the rows.
 spec fn first_row(rows: [Str], form: [u8]) -> Int {
@@ -40,20 +68,17 @@ pub fn count_forms(rows: [Str]) -> List<Count> {
     }
 
     invariant every form, times in times_by_form { times > 0 and first_row(rows, form) < at }
+    invariant if rows.all(each_row => display.is_safe(each_row)) {
+      every form, _ in times_by_form { display.is_safe(form) }
+    }
+
     invariant every j, later in times_by_form.entry_list() {
       every i in 0..j {
         first_row(rows, times_by_form.entry_list()[i].key) < first_row(rows, later.key)
       }
     }
 
-    times_by_form.increment(SearchKey(row, :matters).text)
-  }
-
-  prove every row in rows {
-    if display.is_safe(row) { display.is_safe(form_of(row)) }
-  } by {
-    display.chars_are_safe(row)
-    search_key.key_is_safe(row.chars.remaining())
+    times_by_form.increment(form_in(row))
   }
 
   // A Map keeps its forms in the order of their first rows, and the sort is stable.

@@ -21,7 +21,9 @@ proof fn letters_are_alike(one: [Char], other: [Char], case: Case) {
 
   claim letters_of(one, case) == letters_of(other, case)
 
-  if one.size > 0 { letters_are_alike(one[..one.size - 1], other[..one.size - 1], case) }
+  if one.size > 0 {
+    letters_are_alike(one[..one.size - 1], other[..one.size - 1], case)
+  }
 }
 
 // Whatever is found in the key is a match in the original.
@@ -97,17 +99,6 @@ pub proof fn matches_never_nest(
     }
   } by {
     key_of_slice(chars, first, last, case)
-  }
-}
-
-pub proof fn key_is_safe(chars: [Char]) {
-  require every char in chars { display.is_safe("{char}") }
-  claim display.is_safe(key_of(chars, :matters))
-
-  if chars.last() is some(last) {
-    earlier = chars[..chars.size - 1]
-    key_is_safe(earlier)
-    display.joined_is_safe(key_of(earlier, :matters), " ")
   }
 }
 
