@@ -92,6 +92,24 @@ test "tables add up, and are read as phrases are, whatever their case" with scen
   ])
 }
 
+test "a spelling may be given again, in any line or table" with scenarios {
+  files: List<(Str, [u8])> = [
+    ("one", "Majesty: Mty, Mty\nhis: hys\nMajesty: Mty\nMajesty: Majesty, M\n"),
+    ("two", "Majesty: Mty\nhis: hys\n"),
+    ("a.txt", "hys Mty and his M.\nhis Mtys, his Majesty, hys Mty\n"),
+  ]
+  expect run_with(files, "-w 0 --tally -s one -s two -p 'his Majesty' a.txt") == printed([
+    "his Majesty (4 occurrences)",
+    "  = hys Mty (2)",
+    "  = his M (1)",
+    "  = his Majesty (1)",
+    "  a.txt:1  [hys Mty]",
+    "  a.txt:1  [his M]",
+    "  a.txt:2  [his Majesty]",
+    "  a.txt:2  [hys Mty]",
+  ])
+}
+
 test "whole words are picked before the outer match is" with scenarios {
   files: List<(Str, [u8])> = [
     ("table", "so: soe, so so\nself: selfe\nAnd: et\nand: &\n"),
