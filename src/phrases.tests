@@ -144,6 +144,47 @@ test "phrases that are found by the same word are all listed" {
   expect all.map(found => (found.index, found.span.start)).sorted() == [(0, 4), (1, 0), (2, 4)]
 }
 
+// The two ways to write each of these are alike when case is ignored.
+table Sample | one: Str | other: Str {
+  the        | "the"    | "The"
+  ye         | "ye"     | "y\u{ad}e"
+  over       | "o'er"   | "O’er"
+}
+
+type Samples = List<Sample> where 1 <= it.size <= 3
+
+// Gives one of a line's spellings again, in a line of its own that goes anywhere in the table.
+data Repeat { line: u8, spelling: u8, place: u8, times: u8 }
+
+test "a spelling that's given again leaves no trace in what's searched for, or what's found" (
+  lines: List<(Sample, Samples)>,
+  repeats: List<Repeat>,
+  typed: Samples,
+  written: List<Sample>,
+) {
+  once = lines.map(((headword, spellings)) => {
+    "{headword.one}: {spellings.map(spelling => spelling.one).join(",")}"
+  })
+
+  var again = copy once
+  for repeat in repeats {
+    if lines.is_empty() { break }
+    (headword, spellings) = lines[Int(repeat.line) % lines.size]
+    spelling = spellings[Int(repeat.spelling) % spellings.size]
+    line = "{headword.other}: {spelling.other}{",{spelling.one}".repeat(Int(repeat.times) % 3)}"
+    again.insert(Int(repeat.place) % (again.size + 1), line)
+  }
+
+  given = parse_list(typed.map(sample => sample.one).join(" "))
+  plain = Finder(given, :ignored, entries: tables.parse(once.join("\n")))
+  repeated = Finder(given, :ignored, entries: tables.parse(again.join("\n")))
+  expect repeated.searcher.count() == plain.searcher.count()
+  expect repeated.patterns[0].words == plain.patterns[0].words
+
+  text = written.map(sample => sample.one).join(" ")
+  expect repeated.occurrences(text) == plain.occurrences(text)
+}
+
 test "a phrase that's given twice is kept once" {
   typed = ["Good faith", "good  faith", "good faith"]
   expect finder_of(typed, :matters).phrases == ["Good faith", "good faith"]
