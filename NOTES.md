@@ -26,6 +26,8 @@ None.
     around those breaks. Without it, no word is joined.
 13. Changing one of the three apostrophes to another, in a file, a phrase or a table, never changes
     a heading's count.
+14. Giving a table's line or spelling again never changes the concordance, and costs no more than
+    reading it.
 
 ## Other rules
 - The width counts columns on the screen. So `é` takes 1 and `善` takes 2, whatever their size in

@@ -4,8 +4,8 @@ part proofs/mixes
 
 pub type Form = Text where it.size > 0
 
-// One of a phrase's words, and the spellings that the tables give it.
-pub data Word { typed: Form, spellings: List<Form> }
+// One of a phrase's words, and the spellings that the tables give it, however often.
+pub data Word { typed: Form, spellings: Set<Form> }
 
 spec fn is_form(word: Word, piece: [u8], may_respell: Bool) -> Bool {
   piece == word.typed or may_respell and word.spellings.any(spelling => piece == spelling)
@@ -118,7 +118,7 @@ pub fn Clue.new(words: [Word]) -> Clue {
 
   chosen = words.find_max_by(word => word.shortest()) else panic("there's a word")
   clue = Clue {
-    needles: [words[chosen].typed] + words[chosen].spellings,
+    needles: [words[chosen].typed] + words[chosen].spellings.keys(),
     nearest: words[..=chosen].sum(word => word.shortest()) + chosen,
     farthest: words[..=chosen].sum(word => word.longest()) + chosen,
   }

@@ -2,7 +2,7 @@
 fn words_of(given: [Str]) -> List<Word> {
   given.map(forms => {
     all = forms.split('/').map(form => Form.of(form) else panic("a blank form"))
-    Word { typed: all[0], spellings: copy all[1..] }
+    Word { typed: all[0], spellings: Set.of(all[1..]) }
   })
 }
 

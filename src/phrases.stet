@@ -73,6 +73,11 @@ spec fn spellings_of(word: [u8], entries: [Entry], case: Case) -> [[u8]] {
     .flat_map(entry => entry.spellings.map(spelling => phrase_key(spelling, case)))
 }
 
+spec fn has_just(forms: Set<Form>, listed: [[u8]]) -> Bool {
+  every form in forms { listed.has(form) }
+    and every spelling in listed { forms.any(form => form == spelling) }
+}
+
 // A phrase's words are what stands between its spaces. If none has a spelling, it's kept whole.
 spec fn are_words_of(words: [Word], key: [u8], entries: [Entry], case: Case) -> Bool {
   opaque
@@ -82,7 +87,7 @@ spec fn are_words_of(words: [Word], key: [u8], entries: [Entry], case: Case) -> 
   }
 
   words.size == parts.size and every at, word in words {
-    word.typed == parts[at] and word.spellings == spellings_of(parts[at], entries, case)
+    word.typed == parts[at] and has_just(word.spellings, spellings_of(parts[at], entries, case))
   }
 }
 
@@ -155,31 +160,31 @@ fn form_of(phrase: Phrase, case: Case) -> Form {
   SearchKey(phrase, case).text
 }
 
-fn spellings_by_word(entries: [Entry], case: Case) -> Map<Text, List<Form>> {
+fn spellings_by_word(entries: [Entry], case: Case) -> Map<Text, Set<Form>> {
   claim every word: Text {
-    (result.get(word) else []) == spellings_of(word, entries, case)
+    has_just(result.get(word) else Set(), spellings_of(word, entries, case))
   }
 
-  var by_word = Map<Text, List<Form>>()
+  var by_word = Map<Text, Set<Form>>()
   for at, entry in entries {
     invariant every word: Text {
-      (by_word.get(word) else []) == spellings_of(word, entries[..at], case)
+      has_just(by_word.get(word) else Set(), spellings_of(word, entries[..at], case))
     }
 
     spellings = entry.spellings.map(spelling => form_of(spelling, case))
     prove spellings == entry.spellings.map(spelling => phrase_key(spelling, case))
-    by_word.get_or_insert(form_of(entry.word, case), []).append(spellings)
+    by_word.get_or_insert(form_of(entry.word, case), Set()).extend(spellings)
   }
 
   by_word
 }
 
-fn words_of(key: Form, spellings: Map<Text, List<Form>>) -> List<Word> {
-  words = key.split(' ').map(typed => Word { typed, spellings: spellings.get(typed) else [] })
+fn words_of(key: Form, spellings: Map<Text, Set<Form>>) -> List<Word> {
+  words = key.split(' ').map(typed => Word { typed, spellings: spellings.get(typed) else Set() })
 
   // A whole phrase is rarer than any of its words, and quicker to compare.
   if words.all(word => word.spellings.is_empty()) {
-    [Word { typed: key, spellings: [] }]
+    [Word { typed: key, spellings: Set() }]
   } else {
     words
   }

@@ -77,7 +77,7 @@ proof fn first_words_mix(words: [Word], count: Int, piece: [u8], begins: Bool, e
 
 proof fn clue_is_in_mix(clue: Clue, words: [Word], chosen: Int, piece: [u8]) {
   require 0 <= chosen < words.size, is_mix(words, piece, true, true)
-  require clue.needles == [words[chosen].typed] + words[chosen].spellings
+  require clue.needles == [words[chosen].typed] + words[chosen].spellings.keys()
   require clue.nearest == words[..chosen + 1].sum(word => word.shortest()) + chosen
   require clue.farthest == words[..chosen + 1].sum(word => word.longest()) + chosen
   claim clue.is_in(piece)
