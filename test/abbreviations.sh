@@ -12,15 +12,22 @@ awk 'BEGIN {
   for (line = 0; line < 400000; line++) {
     printf "the"
     for (i = 0; i < 7; i++) printf " %s", words[int(rand() * 20000)]
-    print " to them that"
+    print line % 2 ? " to them that" : " Lordshippe"
   }
 }' > letters.txt
 
-# Each search needs about a second.
+# Each search needs about a second, however short the abbreviations are, and wherever they stand. In
+# the last shape, the longest word is the frequent one.
 ulimit -t 10
-sed 's/.*/the &/' words > list
-"$PROGRAM" -f list letters.txt > expected
-test "$(grep -c '\[' expected)" -gt 10000
-sed -E 's/(.).*(..)/&: \1\2/' words > table
-"$PROGRAM" -s table -f list letters.txt > out
-cmp expected out
+for shape in 'the &' '& to them' 'to them that the &' '&' '& Lordshippe'; do
+  sed "s/.*/$shape/" words > list
+  "$PROGRAM" -w 0 -f list letters.txt > expected
+  test "$(grep -c '\[' expected)" -gt 10000
+  for size in 3 2 1; do
+    echo "'$shape', with abbreviations of size $size"
+    sed -E "s/(.{$size}).*/&: \\1/" words > table
+    echo 'Lordshippe: Lp' >> table
+    "$PROGRAM" -w 0 -s table -f list letters.txt > out
+    cmp expected out
+  done
+done
