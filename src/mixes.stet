@@ -93,43 +93,60 @@ fn add_ends(edit ends: List<Size>, word: Word, text: [u8], start: Size, may_resp
   }
 }
 
+// A form of a word, with the spaces that a mix has beside it. Where a spelling has no space, it
+// needs the edge of a word, so a short one isn't found in every word that has its letters.
+pub data Needle { text: Form, needs_edge_before: Bool = false, needs_edge_after: Bool = false }
+
 // What to search for, to learn where a mix may begin. Each mix has one of the needles, ending from
 // `nearest` to `farthest` bytes after its own start.
-pub data Clue { needles: List<Form>, nearest: Size, farthest: Size }
+pub data Clue { needles: List<Needle>, nearest: Size, farthest: Size }
 
-pub spec fn Clue.is_in(self, piece: [u8]) -> Bool {
+// The flags are those of `is_mix`.
+pub spec fn Clue.is_in(self, piece: [u8], begins_at_edge: Bool, ends_at_edge: Bool) -> Bool {
   any needle in @needles {
-    any end in @nearest..=@farthest { appears_at(piece, needle, end - needle.size) }
+    any end in @nearest..=@farthest {
+      appears_at(piece, needle.text, end - needle.text.size)
+        and (not needle.needs_edge_before or begins_at_edge and end == needle.text.size)
+        and (not needle.needs_edge_after or ends_at_edge and end == piece.size)
+    }
   }
 }
 
 pub spec fn Clue.is_in_every_mix(self, words: [Word]) -> Bool {
   opaque
   every piece: List<u8> {
-    if is_mix(words, piece, true, true) { @is_in(piece) }
+    every begins: Bool {
+      every ends: Bool {
+        if is_mix(words, piece, begins, ends) { @is_in(piece, begins, ends) }
+      }
+    }
   }
 }
 
-// The needles are the forms of one word. A long one is likely to be rare, where "the" would turn up
-// all over the text, for every phrase that has it.
-pub fn Clue.new(words: [Word]) -> Clue {
-  require words.size > 0
-  claim result.is_in_every_mix(words)
+// Returns a clue for each word. Any one of them leads to all of the mixes.
+pub fn clues(words: [Word]) -> List<Clue> {
+  claim result.size == words.size and every clue in result { clue.is_in_every_mix(words) }
 
-  chosen = words.find_max_by(word => word.shortest()) else panic("there's a word")
-  clue = Clue {
-    needles: [words[chosen].typed] + words[chosen].spellings.keys(),
-    nearest: words[..=chosen].sum(word => word.shortest()) + chosen,
-    farthest: words[..=chosen].sum(word => word.longest()) + chosen,
+  var all = List<Clue>(), nearest = 0, farthest = 0
+  for at, word in words {
+    is_last = at == words.size - 1
+    space_after = if is_last { 0 } else { 1 }
+    nearest += word.shortest() + space_after
+    farthest += word.longest() + space_after
+    all.push(Clue { needles: word.needles(at == 0, is_last), nearest, farthest })
   }
 
-  prove every piece: List<u8> {
-    if is_mix(words, piece, true, true) { clue.is_in(piece) }
-  } by {
-    clue_is_in_mix(clue, words, chosen, piece)
-  }
+  all
+}
 
-  clue
+fn Word.needles(self, is_first: Bool, is_last: Bool) -> List<Needle> {
+  before = if is_first { "" } else { " " }
+  after = if is_last { "" } else { " " }
+  [Needle { text: "{before}{@typed}{after}" }] + @spellings.map(spelling => Needle {
+    text: "{before}{spelling}{after}",
+    needs_edge_before: is_first,
+    needs_edge_after: is_last,
+  })
 }
 
 fn Word.shortest(self) -> Size {

@@ -39,7 +39,26 @@ test "one respelled word needs both edges, unless it's also as typed" {
   expect mixes_in("goode", ["good/goode/good"], begins_at_edge, ends_at_edge) == ["good"]
 }
 
-test "the clue is the word whose shortest form is longest" {
-  expect Clue(words_of(["the/ye", "common/comon/commone", "good/goodliness"]))
-    == Clue { needles: ["common", "comon", "commone"], nearest: 8, farthest: 11 }
+test "each word's clue has its forms, with a space or else a spelling's edge on each side" {
+  expect clues(words_of(["the/ye", "common/comon/commone", "good/goodliness"])) == [
+    Clue {
+      needles: [Needle { text: "the " }, Needle { text: "ye ", needs_edge_before: true }],
+      nearest: 3,
+      farthest: 4,
+    },
+    Clue {
+      needles: [
+        Needle { text: " common " },
+        Needle { text: " comon " },
+        Needle { text: " commone " },
+      ],
+      nearest: 9,
+      farthest: 12,
+    },
+    Clue {
+      needles: [Needle { text: " good" }, Needle { text: " goodliness", needs_edge_after: true }],
+      nearest: 13,
+      farthest: 22,
+    },
+  ]
 }

@@ -2,7 +2,7 @@
 import unicode
 import extra/multi_search
 import ./document
-import ./mixes { Clue, Form, Word }
+import ./mixes { Clue, Form, Needle, Word }
 import ./search_key { Case, SearchKey }
 import ./word_edges
 
@@ -41,15 +41,16 @@ pub spec fn Span.is_within(self, outer: Span) -> Bool {
 // An occurrence of the phrase that has this index in `Finder.phrases`.
 pub data Found { index: Size, span: Span }
 
-// `patterns` has one for each phrase, and `owners` has the phrase for each of the searcher's
-// needles.
+// `patterns` has one for each phrase. `needles` are the searcher's, each once however many phrases
+// have it. A phrase owns the needles of its longest word, and is only tried where a text has one.
 pub type Finder {
   pub readonly phrases: List<Phrase>,
   pub readonly case: Case,
   pub readonly needs_whole_words: Bool,
   pub readonly entries: ProofOnly<List<Entry>>,
   patterns: List<Pattern>,
-  owners: List<Size>,
+  needles: List<Needle>,
+  owners: Map<Needle, List<Size>>,
   searcher: multi_search.Searcher,
 }
   claim @patterns.size == @phrases.size
@@ -57,8 +58,11 @@ pub type Finder {
     are_words_of(pattern.words, phrase_key(@phrases[index], @case), @entries, @case)
   }
 
-type Pattern { words: List<Word>, clue: Clue }
-  claim @clue.is_in_every_mix(@words)
+type Pattern { words: List<Word>, clues: List<Clue> }
+  claim every clue in @clues { clue.is_in_every_mix(@words) }
+
+// The places in a key where each needle that it has ends.
+type Ends = Map<Needle, List<Size>>
 
 pub type TooManyPhrases {}
 
@@ -127,31 +131,46 @@ pub fn Finder.new(
     key = form_of(phrase, case)
     if seen.add(key) {
       words = words_of(key, spellings)
-      patterns.push(Pattern { clue: Clue(words), words })
+      patterns.push(Pattern { clues: mixes.clues(words), words })
       phrases.push(phrase)
     }
   }
 
-  var needles = List<[u8]>(), owners = List<Size>()
-  for index, pattern in patterns {
-    for needle in pattern.clue.needles {
-      needles.push(needle.bytes)
-      owners.push(index)
-    }
-  }
+  needles = needles_of(patterns)
+  texts = needles.map(needle => needle.text.bytes)
 
   // The searcher's own `ignore_case` only knows ASCII, so the keys are folded instead.
-  searcher = multi_search.compile(needles, :overlapping, ignore_case: false)
+  searcher = multi_search.compile(texts, :overlapping, ignore_case: false)
     else fail TooManyPhrases {}
   Finder {
     phrases,
     case,
     needs_whole_words,
     entries: proof_only(entries),
+    owners: owners_of(patterns),
     patterns,
-    owners,
+    needles,
     searcher,
   }
+}
+
+fn needles_of(patterns: [Pattern]) -> List<Needle> {
+  var needles = Set<Needle>()
+  for pattern in patterns {
+    for clue in pattern.clues { needles.extend(clue.needles) }
+  }
+
+  needles.into_list()
+}
+
+fn owners_of(patterns: [Pattern]) -> Map<Needle, List<Size>> {
+  var owners = Map<Needle, List<Size>>()
+  for index, pattern in patterns {
+    longest = pattern.words.find_max_by(word => word.typed.size) else panic("there's a word")
+    for needle in pattern.clues[longest].needles { owners.get_or_insert(needle, []).push(index) }
+  }
+
+  owners
 }
 
 fn form_of(phrase: Phrase, case: Case) -> Form {
@@ -235,8 +254,8 @@ pub spec fn is_covered(found: Found, all: [Found]) -> Bool {
 
 // The library doesn't prove this of its search, so the claims that need it have it as a condition.
 pub spec fn Finder.search_misses_nothing(self, text: Str) -> Bool {
-  key = SearchKey(text, @case).text
-  @has_every_needle(@search(key), key)
+  key = SearchKey(text, @case)
+  @has_every_needle(@search(text, key), text, key)
 }
 
 pub fn Finder.occurrences(self, text: Str) -> List<Found> {
@@ -249,9 +268,10 @@ pub fn Finder.occurrences(self, text: Str) -> List<Found> {
   }
 
   key = SearchKey(text, @case)
-  ends = @search(key.text)
+  ends = @search(text, key)
+  candidates = @candidates(ends)
   var all = List<Found>()
-  for index, needle_ends in ends {
+  for index in candidates {
     invariant is_in_order(all)
     invariant every found in all {
       @occurs(found.index, text, found.span) and not _rest.has(found.index)
@@ -260,14 +280,14 @@ pub fn Finder.occurrences(self, text: Str) -> List<Found> {
     invariant if @search_misses_nothing(text) {
       every found: Found {
         if @occurs(found.index, text, found.span)
-            and ends.has(found.index)
+            and candidates.has(found.index)
             and not _rest.has(found.index) {
           is_covered(found, all)
         }
       }
     }
 
-    spans = @outer_spans(index, needle_ends, text, key)
+    spans = @outer_spans(index, ends, text, key)
     spec earlier = all
     for at, span in spans {
       invariant all.size == earlier.size + at and all[..earlier.size] == earlier
@@ -279,10 +299,10 @@ pub fn Finder.occurrences(self, text: Str) -> List<Found> {
 
   prove every found: Found {
     if @search_misses_nothing(text) and @occurs(found.index, text, found.span) {
-      ends.has(found.index)
+      candidates.has(found.index)
     }
   } by {
-    occurrence_has_needle(self, found.index, found.span, ends.get(found.index) else [], text, key)
+    occurrence_has_needle(self, found.index, found.span, ends, text, key)
   }
 
   all
@@ -354,23 +374,18 @@ spec fn are_in_order(spans: [Span]) -> Bool {
 }
 
 // Returns the occurrences of one phrase, except those that lie within another.
-fn Finder.outer_spans(
-  self,
-  index: Size,
-  needle_ends: [Size],
-  text: Str,
-  key: SearchKey,
-) -> List<Span> {
-  proved require is_key_of(key, text, @case) and needle_ends.is_sorted()
+fn Finder.outer_spans(self, index: Size, ends: Ends, text: Str, key: SearchKey) -> List<Span> {
+  proved require is_key_of(key, text, @case)
   require index < @patterns.size
   claim are_in_order(result) and every span in result { @occurs(index, text, span) }
-  claim if has_needles(needle_ends, @patterns[index].clue, key.text) {
+  claim if @has_every_needle(ends, text, key) {
     every span: Span {
       if @occurs(index, text, span) { has_around(result, span.start, span.end) }
     }
   }
 
-  var spans = @outer_hits(index, needle_ends, text, key)
+  clue = @patterns[index].rarest_clue(ends)
+  var spans = @outer_hits(index, clue, ends_of(clue, ends), text, key)
   spec hits = spans
   for at in 0..spans.size {
     // The spans so far have been taken from the key back to the text.
@@ -400,19 +415,17 @@ spec fn Finder.is_hit(self, index: Int, start: Int, end: Int, text: Str, key: Se
 fn Finder.outer_hits(
   self,
   index: Size,
+  clue: Clue,
   needle_ends: [Size],
   text: Str,
   key: SearchKey,
 ) -> List<Span> {
   proved require needle_ends.is_sorted()
-  require index < @patterns.size
+  proved require index < @patterns.size and clue.is_in_every_mix(@patterns[index].words)
   claim are_in_order(result)
     and every hit in result { @is_hit(index, hit.start, hit.end, text, key) }
-  claim if has_needles(needle_ends, @patterns[index].clue, key.text) {
-    @covers_all(result, index, text, key)
-  }
+  claim if has_needles(needle_ends, clue, text, key) { @covers_all(result, index, text, key) }
 
-  clue = @patterns[index].clue
   var hits = List<Span>(), untried = 0, reached = 0
   for at, needle_end in needle_ends {
     invariant untried >= 0 and every i in 0..at { needle_ends[i] - clue.nearest < untried }
@@ -421,7 +434,7 @@ fn Finder.outer_hits(
       hit.start < untried and hit.end <= reached and @is_hit(index, hit.start, hit.end, text, key)
     }
 
-    invariant @covers_before(untried, hits, index, needle_ends, text, key)
+    invariant @covers_before(untried, hits, index, clue, needle_ends, text, key)
 
     first = max(untried, needle_end - clue.farthest)
     prove every start in untried..first { not is_near(start, needle_ends, clue) }
@@ -433,7 +446,7 @@ fn Finder.outer_hits(
       }
 
       // No hit that begins earlier has been missed.
-      invariant @covers_before(start, hits, index, needle_ends, text, key)
+      invariant @covers_before(start, hits, index, clue, needle_ends, text, key)
 
       // The starts are tried in order, so a hit is within an earlier one unless it reaches further.
       if @farthest_end(index, start, text, key) is some(end) and end > reached {
@@ -445,12 +458,12 @@ fn Finder.outer_hits(
 
   prove every start in 0..=key.text.size {
     every end in 0..=key.text.size {
-      if has_needles(needle_ends, clue, key.text) and @is_hit(index, start, end, text, key) {
+      if has_needles(needle_ends, clue, text, key) and @is_hit(index, start, end, text, key) {
         has_around(hits, start, end)
       }
     }
   } by {
-    hit_is_near(self, index, start, end, needle_ends, text, key)
+    hit_is_near(self, index, start, end, clue, needle_ends, text, key)
   }
 
   hits
@@ -507,36 +520,75 @@ fn Finder.farthest_end(self, index: Size, start: Size, text: Str, key: SearchKey
   farthest
 }
 
-// Returns the places in `key` where a needle ends, by the index of its phrase. The library only
-// tests its overlapping search, so their order is checked here, which lets the proofs rely on it.
-fn Finder.search(self, key: Str) -> Map<Size, List<Size>> {
-  claim every _, ends in result { ends.is_sorted() }
-
+fn Finder.search(self, text: Str, key: SearchKey) -> Ends {
   // It takes too many steps to try on a longer key.
-  tested claim if key.size <= 40 { @has_every_needle(result, key) }
+  tested claim if key.text.size <= 40 { @has_every_needle(result, text, key) }
 
-  var ends = Map<Size, List<Size>>(), latest = 0
-  @searcher.each_end(key.bytes, (end, needle) => {
-    invariant every _, earlier in ends {
-      earlier.is_sorted() and every each_end in earlier { each_end <= latest }
-    }
-
-    if end < latest { panic("the search gave a match that's out of order") }
-    latest = end
-    ends.get_or_insert(@owners[needle], []).push(end)
+  // A needle's number is quicker to look up than the needle is.
+  var by_number = Map<Int, List<Size>>()
+  @searcher.each_end(key.text.bytes, (end, number) => {
+    if has_edges(@needles[number], end, text, key) { by_number.get_or_insert(number, []).push(end) }
   })
 
+  var ends = Ends()
+  for number, places in take by_number { ends[@needles[number]] = places }
   ends
 }
 
-spec fn Finder.has_every_needle(self, ends: Map<Size, List<Size>>, key: [u8]) -> Bool {
-  every index, pattern in @patterns { has_needles(ends.get(index) else [], pattern.clue, key) }
+// A needle that ends at this place in the key has the edges that it needs.
+fn has_edges(needle: Needle, end: Int, text: Str, key: SearchKey) -> Bool {
+  claim result == fits(needle, end, text, key)
+
+  start = end - needle.text.size
+  (not needle.needs_edge_before or word_edges.is_edge(text, key.original_offset(start)))
+    and (not needle.needs_edge_after or word_edges.is_edge(text, key.original_offset(end)))
 }
 
-spec fn has_needles(ends: [Size], clue: Clue, key: [u8]) -> Bool {
-  every needle in clue.needles {
-    every at in 0..=key.size {
-      if appears_at(key, needle, at) { ends.any(end => end == at + needle.size) }
+spec fn fits(needle: Needle, end: Int, text: Str, key: SearchKey) -> Bool {
+  start = end - needle.text.size
+  not (needle.needs_edge_before and word_edges.is_inside_word(text, key.offset(start)))
+    and not (needle.needs_edge_after and word_edges.is_inside_word(text, key.offset(end)))
+}
+
+// Returns the phrases that own a needle that was found. No other can occur.
+fn Finder.candidates(self, ends: Ends) -> Set<Size> {
+  var indexes = Set<Size>()
+  for needle, _ in ends { indexes.extend(@owners.get(needle) else []) }
+  indexes
+}
+
+// Returns the clue that leaves the fewest starts to try. Only the text can tell which that is,
+// since a long word may be frequent, and a short abbreviation rare.
+fn Pattern.rarest_clue(self, ends: Ends) -> read Clue {
+  @clues.min_by(clue => {
+    finds = clue.needles.sum(needle => ends.get(needle)?.size else 0)
+    finds * (clue.farthest - clue.nearest + 1)
+  }) else panic("there's a word")
+}
+
+fn ends_of(clue: Clue, ends: Ends) -> List<Size> {
+  var all = List<Size>()
+  for needle in clue.needles { all.extend(ends.get(needle) else []) }
+  all.sort()
+  all
+}
+
+spec fn Finder.has_every_needle(self, ends: Ends, text: Str, key: SearchKey) -> Bool {
+  every pattern in @patterns {
+    every clue in pattern.clues {
+      every needle in clue.needles { has_needle(ends.get(needle) else [], needle, text, key) }
+    }
+  }
+}
+
+spec fn has_needles(ends: [Size], clue: Clue, text: Str, key: SearchKey) -> Bool {
+  every needle in clue.needles { has_needle(ends, needle, text, key) }
+}
+
+spec fn has_needle(ends: [Size], needle: Needle, text: Str, key: SearchKey) -> Bool {
+  every at in 0..=key.text.size {
+    if appears_at(key.text, needle.text, at) and fits(needle, at + needle.text.size, text, key) {
+      ends.any(end => end == at + needle.text.size)
     }
   }
 }

@@ -74,18 +74,3 @@ proof fn first_words_mix(words: [Word], count: Int, piece: [u8], begins: Bool, e
     }
   }
 }
-
-proof fn clue_is_in_mix(clue: Clue, words: [Word], chosen: Int, piece: [u8]) {
-  require 0 <= chosen < words.size, is_mix(words, piece, true, true)
-  require clue.needles == [words[chosen].typed] + words[chosen].spellings.keys()
-  require clue.nearest == words[..chosen + 1].sum(word => word.shortest()) + chosen
-  require clue.farthest == words[..chosen + 1].sum(word => word.longest()) + chosen
-  claim clue.is_in(piece)
-
-  first_words_mix(words, chosen + 1, piece, true, true)
-  prove every size in 0..=piece.size {
-    if is_mix(words[..chosen + 1], piece[..size], true, true) { clue.is_in(piece) }
-  } by {
-    size_is_bounded(words[..chosen + 1], piece[..size])
-  }
-}

@@ -32,14 +32,14 @@ spec fn Finder.covers_before(
   limit: Int,
   hits: [Span],
   index: Int,
+  clue: Clue,
   needle_ends: [Size],
   text: Str,
   key: SearchKey,
 ) -> Bool {
   every start in 0..limit {
     every end in 0..=key.text.size {
-      if @is_hit(index, start, end, text, key)
-          and is_near(start, needle_ends, @patterns[index].clue) {
+      if @is_hit(index, start, end, text, key) and is_near(start, needle_ends, clue) {
         has_around(hits, start, end)
       }
     }
@@ -73,18 +73,22 @@ proof fn hit_is_near(
   index: Int,
   start: Int,
   end: Int,
+  clue: Clue,
   needle_ends: [Size],
   text: Str,
   key: SearchKey,
 ) {
   require finder.is_hit(index, start, end, text, key), 0 <= index < finder.patterns.size
-  require has_needles(needle_ends, finder.patterns[index].clue, key.text)
-  claim is_near(start, needle_ends, finder.patterns[index].clue)
+  require clue.is_in_every_mix(finder.patterns[index].words)
+  require has_needles(needle_ends, clue, text, key)
+  claim is_near(start, needle_ends, clue)
 
   hit_is_whole_characters(finder, index, start, end, text, key)
-  clue = finder.patterns[index].clue
-  piece = key.text.bytes[start..end]
-  prove clue.is_in(piece)
+  prove clue.is_in(
+    key.text.bytes[start..end],
+    not word_edges.is_inside_word(text, key.offset(start)),
+    not word_edges.is_inside_word(text, key.offset(end)),
+  )
 }
 
 // The way back to the text keeps each hit a match.
@@ -191,22 +195,15 @@ proof fn occurrence_has_needle(
   finder: Finder,
   index: Int,
   span: Span,
-  needle_ends: [Size],
+  ends: Ends,
   text: Str,
   key: SearchKey,
 ) {
   require is_key_of(key, text, finder.case), finder.occurs(index, text, span)
-  require has_needles(needle_ends, finder.patterns[index].clue, key.text)
-  claim needle_ends.size > 0
+  require finder.has_every_needle(ends, text, key)
+  claim every clue in finder.patterns[index].clues { clue.needles.any(needle => ends.has(needle)) }
 
   occurrence_is_hit(finder, index, span, text, key)
-  prove every start in 0..=key.text.size {
-    every end in 0..=key.text.size {
-      if finder.is_hit(index, start, end, text, key) { needle_ends.size > 0 }
-    }
-  } by {
-    hit_is_near(finder, index, start, end, needle_ends, text, key)
-  }
 }
 
 proof fn typed_occurs(finder: Finder, index: Int, text: Str, span: Span) {
