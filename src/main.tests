@@ -158,6 +158,19 @@ test "a whole word may touch punctuation, but no letter, mark, number or joiner"
   })
 }
 
+test "a whole word may touch a footnote's number, but no other number or superscript"
+    with scenarios {
+  text = "good faith¹ and\n²⁰good faith⁴⁹\ngood faith1\ngood faithᵉ\ngood faith₂\ngood faith½\n"
+    + "good² faith\n"
+  scenarios.run(main, autostart: false, files: [("a.txt", text)], () => {
+    expect run_command("--whole-words -w 0 -p 'good faith' a.txt") == printed([
+      "good faith (2 occurrences)",
+      "  a.txt:1  [good faith]",
+      "  a.txt:2  [good faith]",
+    ])
+  })
+}
+
 test "a tally counts the forms in every file, and keeps their case" with scenarios {
   with_letters(() => {
     write_file("cy.txt", "good \t\n faith")

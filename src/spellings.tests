@@ -131,6 +131,15 @@ test "whole words are picked before the outer match is" with scenarios {
   ])
 }
 
+test "a spelling may touch a footnote's number, which is still shown" with scenarios {
+  files: List<(Str, [u8])> = [
+    ("table", "faith: fayth\n"),
+    ("a.txt", "In good fayth³ and good fayth3\n"),
+  ]
+  expect run_with(files, "-w 3 -s table -p 'good faith' a.txt")
+    == printed(["good faith (1 occurrence)", "  a.txt:1  In [good fayth]³ a"])
+}
+
 test "a phrase can have twelve words with ten spellings each" with scenarios {
   phrase = "one two three four five six seven eight nine ten eleven twelve"
   lines = phrase.split(' ').map(word => {
