@@ -26,6 +26,7 @@ table Symbol      | written: Str     | shown: Str | small: Str | columns: Int {
   hyphen          | "-"              | "-"        | "-"        | 1
   apostrophe      | "'"              | "'"        | "'"        | 1
   curly           | "’"              | "’"        | "’"        | 1
+  footnote        | "¹"              | "¹"        | "¹"        | 1
   byte_order_mark | "\u{feff}"       | ""         | ""         | 0
   right_to_left   | "\u{202e}"       | ""         | ""         | 0
   parted_accent   | "E\u{ad}\u{301}" | "É"        | "é"        | 1
@@ -57,7 +58,7 @@ fn Symbol.ends_line(self) -> Bool { self is :line_feed | :crlf | :lone_cr }
 fn Symbol.is_punctuation(self) -> Bool { self is :hyphen | :apostrophe | :curly }
 
 fn Symbol.is_in_words(self) -> Bool {
-  not (@is_blank() or @is_invisible() or @is_punctuation() or self is :no_width | :escape)
+  not (@is_blank() or @is_invisible() or @is_punctuation() or self is :no_width | :escape | :footnote)
 }
 
 fn Symbol.is_letter(self) -> Bool { @is_in_words() and self is not :underline }

@@ -58,10 +58,11 @@ test is_edge {
   "公共", 3          => false
 }
 
-test "a word is made of Unicode's L, M and N, the joiners, and nothing else" {
+test "a word is made of Unicode's L, M and N and the joiners, except for the superscript digits" {
+  footnotes = "⁰¹²³⁴⁵⁶⁷⁸⁹".char_list()
   for code in 0..=0x10ffff {
     char = Char.of(u32(code)) else continue
-    is_listed = unicode.category(char).label.bytes[0] is 'L' | 'M' | 'N'
+    is_listed = unicode.category(char).label.bytes[0] is 'L' | 'M' | 'N' and not footnotes.has(char)
     expect is_word_char(char) == (is_listed or code == 0x200c or code == 0x200d)
   }
 }
