@@ -58,7 +58,10 @@ fn Symbol.ends_line(self) -> Bool { self is :line_feed | :crlf | :lone_cr }
 fn Symbol.is_punctuation(self) -> Bool { self is :hyphen | :apostrophe | :curly }
 
 fn Symbol.is_in_words(self) -> Bool {
-  not (@is_blank() or @is_invisible() or @is_punctuation() or self is :no_width | :escape | :footnote)
+  not (@is_blank()
+    or @is_invisible()
+    or @is_punctuation()
+    or self is :no_width | :escape | :footnote)
 }
 
 fn Symbol.is_letter(self) -> Bool { @is_in_words() and self is not :underline }

@@ -2,13 +2,14 @@
 import unicode
 import ./display
 
-// Letters, marks and numbers, and the two joiners.
+// Letters, marks and numbers, and the two joiners. A superscript digit is a footnote's number.
 fn is_word_char(char: Char) -> Bool {
   match unicode.category(char) {
     :uppercase_letter | :lowercase_letter | :titlecase_letter => true
     :modifier_letter | :other_letter => true
     :nonspacing_mark | :spacing_mark | :enclosing_mark => true
-    :decimal_number | :letter_number | :other_number => true
+    :decimal_number | :letter_number => true
+    :other_number => char is not '⁰' | '¹' | '²' | '³' | '⁴'..='⁹'
     else => char is '\u{200c}' | '\u{200d}'
   }
 }
