@@ -140,6 +140,62 @@ test "a spelling may touch a footnote's number, which is still shown" with scena
     == printed(["good faith (1 occurrence)", "  a.txt:1  In [good fayth]³ a"])
 }
 
+test "a word's spellings match with the punctuation at its ends put back" with scenarios {
+  files: List<(Str, [u8])> = [
+    ("table", "lord: lorde, Ld.\nthe: ye\ngood: goode\nfaith: fayth\n"),
+    (
+      "a.txt",
+      "my lorde, ye king\nmy Ld., the king\nmy lorde ye king\nmy lorde; ye king\n"
+        + "“goode fayth,”\ngoode fayth,\n",
+    ),
+  ]
+  expect run_with(files, "-w 0 -s table -p 'my lord, the king' -p '“good faith,”' a.txt")
+    == printed([
+      "my lord, the king (2 occurrences)",
+      "  a.txt:1  [my lorde, ye king]",
+      "  a.txt:2  [my Ld., the king]",
+      "",
+      "“good faith,” (1 occurrence)",
+      "  a.txt:5  [“goode fayth,”]",
+    ])
+}
+
+test "a word is also looked up whole, and keeps the punctuation in its middle" with scenarios {
+  files: List<(Str, [u8])> = [
+    ("table", "Mr.: Mister\nMr: Mstr\nking: kinge\n&: and\n"),
+    (
+      "a.txt",
+      "Mister Smith\nMstr. Smith\nMstr Smith\nMister. Smith\nkinge's men\nbread and butter\n",
+    ),
+  ]
+  arguments = `-w 0 -s table -p "Mr. Smith" -p "king's men" -p "bread & butter" a.txt`
+  expect run_with(files, arguments) == printed([
+    "Mr. Smith (2 occurrences)",
+    "  a.txt:1  [Mister Smith]",
+    "  a.txt:2  [Mstr. Smith]",
+    "",
+    "king's men (0 occurrences)",
+    "",
+    "bread & butter (1 occurrence)",
+    "  a.txt:6  [bread and butter]",
+  ])
+}
+
+test "a spelling still needs the edge of a word where it has no punctuation" with scenarios {
+  files: List<(Str, [u8])> = [
+    ("table", "lord: lorde\n"),
+    ("a.txt", "landlorde,\nlandlord,\nlorde,and\nmy(lorde)s\n(lorde\n"),
+  ]
+  expect run_with(files, "-w 0 -s table -p lord, -p '(lord)' a.txt") == printed([
+    "lord, (2 occurrences)",
+    "  a.txt:2  [lord,]",
+    "  a.txt:3  [lorde,]",
+    "",
+    "(lord) (1 occurrence)",
+    "  a.txt:4  [(lorde)]",
+  ])
+}
+
 test "a phrase can have twelve words with ten spellings each" with scenarios {
   phrase = "one two three four five six seven eight nine ten eleven twelve"
   lines = phrase.split(' ').map(word => {
