@@ -49,6 +49,8 @@ data Request {
   tables: List<List<TableLine>> = [],
 }
 
+type Respelling { before: List<Symbol> = [], spelling: List<Symbol>, after: List<Symbol> = [] }
+
 type Row { place: Text, before: List<Symbol>, rest: Text, form: Text }
 
 fn Symbol.is_blank(self) -> Bool { @shown == " " or self is :no_break_space }
@@ -172,9 +174,20 @@ fn match_end(text: [Symbol], start: Int, phrase: [Symbol], ignores_case: Bool) -
   at
 }
 
-fn Request.spellings_of(self, word: [Symbol]) -> List<List<Symbol>> {
+fn Request.listed_for(self, word: [Symbol]) -> List<List<Symbol>> {
   lines = @tables.flat_map(lines => lines).filter(line => @are_alike(phrase_of(line.word), word))
   lines.flat_map(line => line.spellings.map(spelling => phrase_of(spelling)))
+}
+
+// Returns each spelling, with the punctuation that goes before and after it.
+fn Request.spellings_of(self, word: [Symbol]) -> List<Respelling> {
+  whole = @listed_for(word).map(spelling => Respelling { spelling })
+  start = word.find_where(symbol => not symbol.is_punctuation()) else return whole
+  last = word.find_last_where(symbol => not symbol.is_punctuation()) else return whole
+  if start == 0 and last == word.size - 1 { return whole }
+  whole + @listed_for(word[start..=last]).map(spelling => {
+    Respelling { before: copy word[..start], spelling, after: copy word[last + 1..] }
+  })
 }
 
 // Tries every mix in turn, and returns where each one that occurs at `start` ends.
@@ -182,9 +195,11 @@ fn Request.mix_ends(self, text: [Symbol], start: Int, phrase: [Symbol]) -> List<
   space = phrase.find(:space) else phrase.size
   var ends = List<Int>()
   if match_end(text, start, phrase[..space], @ignores_case) is some(end) { ends.push(end) }
-  for spelling in @spellings_of(phrase[..space]) {
-    end = match_end(text, start, spelling, @ignores_case) else continue
-    if not is_inside_word(text, start) and not is_inside_word(text, end) { ends.push(end) }
+  for other in @spellings_of(phrase[..space]) {
+    first = match_end(text, start, other.before, @ignores_case) else continue
+    last = match_end(text, first, other.spelling, @ignores_case) else continue
+    end = match_end(text, last, other.after, @ignores_case) else continue
+    if not is_inside_word(text, first) and not is_inside_word(text, last) { ends.push(end) }
   }
 
   if space == phrase.size { return ends }
@@ -399,6 +414,7 @@ test "the output with tables of spellings matches the model" (
     for at, number in typed[Int(mix.phrase) % typed.size] {
       (pick, gap) = mix.picks[at]
       forms = [words[number]] + request.spellings_of(words[number])
+        .map(other => { other.before + other.spelling + other.after })
       contents.append(forms[Int(pick) % forms.size] + gaps[gap])
     }
   }
@@ -409,6 +425,52 @@ test "the output with tables of spellings matches the model" (
 
 fn spelled(words: [List<Symbol>], numbers: Words) -> List<Symbol> {
   numbers.flat_map(number => words[number] + [Symbol.space])
+}
+
+// A word with up to two symbols on each side, which are mostly punctuation.
+type Side = List<Letter> where it.size <= 2
+data Punctuated { before: Side, middle: Letter, after: Side }
+type PunctuatedLines = List<(Punctuated, Punctuated)> where it.size <= 3
+type PunctuatedPhrase = List<Punctuated> where 1 <= it.size <= 2
+
+fn Punctuated.symbols(self, middle: [Symbol]) -> List<Symbol> {
+  sides = [Symbol.hyphen, :apostrophe, :curly, :footnote, :s]
+  @before.map(at => sides[at]) + middle + @after.map(at => sides[at])
+}
+
+test "the output for words with punctuation matches the model" (
+  phrase: PunctuatedPhrase,
+  lines: PunctuatedLines,
+  others: List<Punctuated>,
+  ignores_case: Bool,
+  needs_whole_words: Bool,
+) with scenarios {
+  middles: List<List<Symbol>> = [[:s], [:capital_s], [:wide], [:s, :hyphen, :s], [:apostrophe]]
+  drawn_lines = lines.map(((word, spelling)) => TableLine {
+    word: word.symbols(middles[word.middle]),
+    spellings: [spelling.symbols(middles[spelling.middle])],
+  })
+
+  // The file has the phrase with each middle in each of its words, and then other words.
+  var contents = List<Symbol>()
+  for first in middles {
+    for second in middles {
+      for at, word in phrase {
+        contents.append(word.symbols(if at == 0 { first } else { second }) + [Symbol.space])
+      }
+    }
+  }
+
+  for word in others { contents.append(word.symbols(middles[word.middle])) }
+  expect_model_output(Request {
+    files: [File { name: "a", contents }],
+    typed: [phrase.flat_map(word => word.symbols(middles[word.middle]) + [Symbol.space])],
+    list: [],
+    width: 1,
+    ignores_case,
+    needs_whole_words,
+    tables: [[TableLine { word: [:s], spellings: [[:wide], [:apostrophe]] }], drawn_lines],
+  })
 }
 
 // A line is drawn in parts, so that it often ends with a broken word or with something close to

@@ -118,6 +118,18 @@ test "a word is looked up with its punctuation, and with its case unless that's 
   expect respelled_in("Ye ye", "Sır", "SIR: YE", :ignored) == ["0:Ye", "3:ye"]
 }
 
+test "all of Unicode's P is taken off a word's ends, and nothing else" {
+  entries = tables.parse("x: y")
+  by_word = spellings_by_word(entries, :matters)
+  for code in 0..=0x10ffff {
+    char = Char.of(u32(code)) else continue
+    if char == ' ' { continue }
+    spellings = words_of("{char}x{char}{char}", by_word)[0].spellings.keys()
+    is_punctuation = unicode.category(char).label.starts_with("P")
+    expect spellings == if is_punctuation { ["{char}y{char}{char}"] } else { [] }
+  }
+}
+
 test "a spelling isn't found inside a word, but a word as typed still is" {
   text = "bathe goode, eye good, ye goods, ye goodes"
   expect respelled_in(text, "the good", "the: ye\ngood: goode")
