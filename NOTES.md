@@ -74,6 +74,9 @@ None.
 - A table's lines end and are numbered as a file's are, blank ones included. Nothing can be quoted,
   so a word can't have a colon, and a spelling can't have a comma. A comma at the end of a line
   leaves a blank spelling.
+- A word's outer punctuation comes off all at once, so "Mr.," is looked up as "Mr.," and as "Mr",
+  but not as "Mr.". An apostrophe at either end is punctuation, so `tis: tys` lets "’tis" find
+  "’tys".
 - A phrase that never occurs still gets its heading, with 0 occurrences.
 - If any file, list or table can't be read, isn't UTF-8 or has a NUL byte, each such one is named,
   and no concordance is printed. One that has both faults gets the message about the NUL. Lists come

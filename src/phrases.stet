@@ -71,10 +71,17 @@ spec fn phrase_key(phrase: Str, case: Case) -> [u8] {
 }
 
 // The spellings on every line for this word. No other line counts, so they never chain.
-spec fn spellings_of(word: [u8], entries: [Entry], case: Case) -> [[u8]] {
+spec fn listed_for(word: [u8], entries: [Entry], case: Case) -> [[u8]] {
   entries
     .filter(entry => phrase_key(entry.word, case) == word)
     .flat_map(entry => entry.spellings.map(spelling => phrase_key(spelling, case)))
+}
+
+// A word is also looked up without the punctuation at its ends, which is then put back.
+spec fn spellings_of(word: [u8], entries: [Entry], case: Case) -> [[u8]] {
+  (before, bare, after) = word_edges.split_punctuation(word.utf8() else "")
+  listed_for(word, entries, case)
+    + listed_for(bare, entries, case).map(spelling => before + spelling + after)
 }
 
 spec fn has_just(forms: Set<Form>, listed: [[u8]]) -> Bool {
@@ -181,13 +188,13 @@ fn form_of(phrase: Phrase, case: Case) -> Form {
 
 fn spellings_by_word(entries: [Entry], case: Case) -> Map<Text, Set<Form>> {
   claim every word: Text {
-    has_just(result.get(word) else Set(), spellings_of(word, entries, case))
+    has_just(result.get(word) else Set(), listed_for(word, entries, case))
   }
 
   var by_word = Map<Text, Set<Form>>()
   for at, entry in entries {
     invariant every word: Text {
-      has_just(by_word.get(word) else Set(), spellings_of(word, entries[..at], case))
+      has_just(by_word.get(word) else Set(), listed_for(word, entries[..at], case))
     }
 
     spellings = entry.spellings.map(spelling => form_of(spelling, case))
@@ -198,8 +205,18 @@ fn spellings_by_word(entries: [Entry], case: Case) -> Map<Text, Set<Form>> {
   by_word
 }
 
-fn words_of(key: Form, spellings: Map<Text, Set<Form>>) -> List<Word> {
-  words = key.split(' ').map(typed => Word { typed, spellings: spellings.get(typed) else Set() })
+fn word_of(typed: Form, by_word: Map<Text, Set<Form>>) -> Word {
+  var spellings = by_word.get(typed) else Set()
+  (before, bare, after) = word_edges.split_punctuation(typed)
+  if bare.size < typed.size and by_word.get(bare) is some(listed) {
+    for spelling in listed { spellings.add("{before}{spelling}{after}") }
+  }
+
+  Word { typed, spellings }
+}
+
+fn words_of(key: Form, by_word: Map<Text, Set<Form>>) -> List<Word> {
+  words = key.split(' ').map(typed => word_of(typed, by_word))
 
   // A whole phrase is rarer than any of its words, and quicker to compare.
   if words.all(word => word.spellings.is_empty()) {

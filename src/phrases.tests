@@ -111,8 +111,9 @@ test "lines for a word add up, but work one way and don't chain" {
   expect respelled_in("the ye yee þe", "ye", contents) == ["4:ye", "7:yee"]
 }
 
-test "a word is looked up with its punctuation, and with its case unless that's ignored" {
-  expect respelled_in("syr, syr", "sir,", "sir: syr").is_empty()
+test "a word is looked up with and without its punctuation, and with its case unless that's ignored" {
+  expect respelled_in("syr, syr", "sir,", "sir: syr") == ["0:syr,"]
+  expect respelled_in("syr, syr.,", "sir.,", "sir.: syr").is_empty()
   expect respelled_in("syr, syr", "sir,", "sir,: syr") == ["0:syr", "5:syr"]
   expect respelled_in("Ye ye", "The", "the: ye").is_empty()
   expect respelled_in("Ye ye", "Sır", "SIR: YE", :ignored) == ["0:Ye", "3:ye"]

@@ -46,6 +46,28 @@ fn last_char(text: Str) -> Char? {
   last
 }
 
+// Returns the punctuation that a word begins with, the rest, and the punctuation that it ends with.
+pub fn split_punctuation(word: Str) -> (Str, Str, Str) {
+  (before, rest) = unicode.split_prefix_where(word, is_punctuation)
+  (bare, after) = unicode.split_suffix_where(rest, is_punctuation)
+  (before, bare, after)
+}
+
+fn is_punctuation(char: Char) -> Bool {
+  match unicode.category(char) {
+    :connector_punctuation | :dash_punctuation | :other_punctuation => true
+    :open_punctuation | :close_punctuation | :initial_punctuation | :final_punctuation => true
+    else => false
+  }
+}
+
+test split_punctuation {
+  "lord"       => ("", "lord", "")
+  "(“king's,”" => ("(“", "king's", ",”")
+  "$5%"        => ("", "$5", "%")
+  "&"          => ("&", "", "")
+}
+
 test is_edge {
   "", 0              => true
   "king", 0          => true
