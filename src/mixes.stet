@@ -8,7 +8,7 @@ pub type Form = Text where it.size > 0
 pub data Word { typed: Form, spellings: Set<Form> }
 
 spec fn is_form(word: Word, piece: [u8], may_respell: Bool) -> Bool {
-  piece == word.typed or may_respell and word.spellings.any(spelling => piece == spelling)
+  piece == word.typed or may_respell and any spelling in word.spellings { piece == spelling }
 }
 
 // `piece` has a form of each word, with a space between them. The flags say whether it begins and
@@ -89,6 +89,15 @@ fn add_ends(edit ends: List<Size>, word: Word, text: [u8], start: Size, may_resp
   if rest.starts_with(word.typed) { ends.push_unique(start + word.typed.size) }
   if not may_respell { return }
   for spelling in word.spellings {
+    invariant every end: Size {
+      ends.has(end)
+        == ((old ends).has(end)
+          or start <= end <= text.size
+            and (text[start..end] == word.typed or any tried in word.spellings {
+              not _rest.has(tried) and text[start..end] == tried
+            }))
+    }
+
     if rest.starts_with(spelling) { ends.push_unique(start + spelling.size) }
   }
 }
@@ -129,17 +138,25 @@ pub fn clues(words: [Word]) -> List<Clue> {
 
   var all = List<Clue>(), nearest = 0, farthest = 0
   for at, word in words {
+    invariant all.size == at and every clue in all { clue.is_in_every_mix(words) }
+    invariant nearest == words[..at].sum(each_word => each_word.shortest()) + spaces_in(words, at)
+    invariant farthest == words[..at].sum(each_word => each_word.longest()) + spaces_in(words, at)
+
     is_last = at == words.size - 1
     space_after = if is_last { 0 } else { 1 }
     nearest += word.shortest() + space_after
     farthest += word.longest() + space_after
-    all.push(Clue { needles: word.needles(at == 0, is_last), nearest, farthest })
+    clue = Clue { needles: word.needles(at == 0, is_last), nearest, farthest }
+    proof clue_is_in_every_mix(clue, words, at)
+    all.push(clue)
   }
 
   all
 }
 
 fn Word.needles(self, is_first: Bool, is_last: Bool) -> List<Needle> {
+  claim has_needles_for(result, self, is_first, is_last)
+
   before = if is_first { "" } else { " " }
   after = if is_last { "" } else { " " }
   [Needle { text: "{before}{@typed}{after}" }] + @spellings.map(spelling => Needle {

@@ -58,6 +58,8 @@ pub type Finder {
     are_words_of(pattern.words, phrase_key(@phrases[index], @case), @entries, @case)
   }
 
+  claim every index, pattern in @patterns { owns_a_clue(index, pattern, @owners) }
+
 type Pattern { words: List<Word>, clues: List<Clue> }
   claim every clue in @clues { clue.is_in_every_mix(@words) }
 
@@ -78,27 +80,32 @@ spec fn listed_for(word: [u8], entries: [Entry], case: Case) -> [[u8]] {
 }
 
 // A word is also looked up without the punctuation at its ends, which is then put back.
-spec fn spellings_of(word: [u8], entries: [Entry], case: Case) -> [[u8]] {
-  (before, bare, after) = word_edges.split_punctuation(word.utf8() else "")
-  listed_for(word, entries, case)
-    + listed_for(bare, entries, case).map(spelling => before + spelling + after)
+spec fn spellings_of(word: Str, entries: [Entry], case: Case) -> [[u8]] {
+  (before, bare, after) = word_edges.split_punctuation(word)
+  whole = listed_for(word, entries, case)
+  if bare.size == word.size { return whole }
+  whole + listed_for(bare, entries, case).map(spelling => before.bytes + spelling + after.bytes)
 }
 
 spec fn has_just(forms: Set<Form>, listed: [[u8]]) -> Bool {
-  every form in forms { listed.has(form) }
-    and every spelling in listed { forms.any(form => form == spelling) }
+  every form in forms { listed.has(form) } and every spelling in listed {
+    any form in forms { form == spelling }
+  }
 }
 
 // A phrase's words are what stands between its spaces. If none has a spelling, it's kept whole.
 spec fn are_words_of(words: [Word], key: [u8], entries: [Entry], case: Case) -> Bool {
   opaque
-  parts = key.parts(' ')
-  if parts.all(part => spellings_of(part, entries, case).size == 0) {
-    return words.size == 1 and words[0].typed == key and words[0].spellings.size == 0
+  if words.any(word => word.spellings.size > 0) { return are_parts_of(words, key, entries, case) }
+  words.size == 1 and words[0].typed == key and any parts: List<Word> {
+    are_parts_of(parts, key, entries, case) and parts.all(part => part.spellings.size == 0)
   }
+}
 
+spec fn are_parts_of(words: [Word], key: [u8], entries: [Entry], case: Case) -> Bool {
+  parts = key.parts(' ')
   words.size == parts.size and every at, word in words {
-    word.typed == parts[at] and has_just(word.spellings, spellings_of(parts[at], entries, case))
+    word.typed == parts[at] and has_just(word.spellings, spellings_of(word.typed, entries, case))
   }
 }
 
@@ -123,7 +130,7 @@ pub fn Finder.new(
       and result.entries == entries
   }
 
-  spellings = spellings_by_word(entries, case)
+  spellings = Spellings(entries, case)
   var phrases = List<Phrase>(), patterns = List<Pattern>(), seen = Set<Text>()
   for at, phrase in given {
     invariant phrases == without_repeats(given[..at], case) and patterns.size == phrases.size
@@ -137,7 +144,7 @@ pub fn Finder.new(
 
     key = form_of(phrase, case)
     if seen.add(key) {
-      words = words_of(key, spellings)
+      words = spellings.words_of(key)
       patterns.push(Pattern { clues: mixes.clues(words), words })
       phrases.push(phrase)
     }
@@ -170,11 +177,27 @@ fn needles_of(patterns: [Pattern]) -> List<Needle> {
   needles.into_list()
 }
 
+spec fn owns_a_clue(index: Int, pattern: Pattern, owners: Map<Needle, List<Size>>) -> Bool {
+  any clue in pattern.clues {
+    every needle in clue.needles { (owners.get(needle) else []).any(owner => owner == index) }
+  }
+}
+
 fn owners_of(patterns: [Pattern]) -> Map<Needle, List<Size>> {
+  claim every index, pattern in patterns { owns_a_clue(index, pattern, result) }
+
   var owners = Map<Needle, List<Size>>()
   for index, pattern in patterns {
+    invariant every earlier in 0..index { owns_a_clue(earlier, patterns[earlier], owners) }
+
     longest = pattern.words.find_max_by(word => word.typed.size) else panic("there's a word")
-    for needle in pattern.clues[longest].needles { owners.get_or_insert(needle, []).push(index) }
+    needles = pattern.clues[longest].needles
+    for at, needle in needles {
+      invariant every earlier in 0..index { owns_a_clue(earlier, patterns[earlier], owners) }
+      invariant every done in needles[..at] { (owners.get(done) else []).has(index) }
+
+      owners.get_or_insert(needle, []).push(index)
+    }
   }
 
   owners
@@ -186,37 +209,63 @@ fn form_of(phrase: Phrase, case: Case) -> Form {
   SearchKey(phrase, case).text
 }
 
-fn spellings_by_word(entries: [Entry], case: Case) -> Map<Text, Set<Form>> {
-  claim every word: Text {
-    has_just(result.get(word) else Set(), listed_for(word, entries, case))
+// What the tables list for each word.
+type Spellings {
+  by_word: Map<Text, Set<Form>>,
+  entries: ProofOnly<List<Entry>>,
+  case: ProofOnly<Case>,
+}
+  claim lists_just(@by_word, @entries, @case)
+
+spec fn lists_just(by_word: Map<Text, Set<Form>>, entries: [Entry], case: Case) -> Bool {
+  every word: Text {
+    has_just(by_word.get(word) else Set(), listed_for(word, entries, case))
   }
+}
+
+fn Spellings.new(entries: [Entry], case: Case) -> Spellings {
+  claim result.entries == entries and result.case == case
 
   var by_word = Map<Text, Set<Form>>()
   for at, entry in entries {
-    invariant every word: Text {
-      has_just(by_word.get(word) else Set(), listed_for(word, entries[..at], case))
+    invariant lists_just(by_word, entries[..at], case)
+
+    word = form_of(entry.word, case)
+    forms = forms_of(entry.spellings, case)
+    prove every other: Text {
+      listed_for(other, entries[..at + 1], case)
+        == listed_for(other, entries[..at], case) + if other == word { forms } else { [] }
     }
 
-    spellings = entry.spellings.map(spelling => form_of(spelling, case))
-    prove spellings == entry.spellings.map(spelling => phrase_key(spelling, case))
-    by_word.get_or_insert(form_of(entry.word, case), Set()).extend(spellings)
+    by_word.get_or_insert(word, Set()).extend(forms)
   }
 
-  by_word
+  Spellings { by_word, entries: proof_only(entries), case: proof_only(case) }
 }
 
-fn word_of(typed: Form, by_word: Map<Text, Set<Form>>) -> Word {
-  var spellings = by_word.get(typed) else Set()
+fn forms_of(spellings: [Phrase], case: Case) -> List<Form> {
+  claim result == spellings.map(spelling => phrase_key(spelling, case))
+
+  spellings.map(spelling => form_of(spelling, case))
+}
+
+fn Spellings.word_of(self, typed: Form) -> Word {
+  claim result.typed == typed and has_just(result.spellings, spellings_of(typed, @entries, @case))
+
+  var spellings = @by_word.get(typed) else Set()
   (before, bare, after) = word_edges.split_punctuation(typed)
-  if bare.size < typed.size and by_word.get(bare) is some(listed) {
-    for spelling in listed { spellings.add("{before}{spelling}{after}") }
+  if bare.size != typed.size and @by_word.get(bare) is some(listed) {
+    spellings.extend(listed.map(spelling => "{before}{spelling}{after}"))
   }
 
   Word { typed, spellings }
 }
 
-fn words_of(key: Form, by_word: Map<Text, Set<Form>>) -> List<Word> {
-  words = key.split(' ').map(typed => word_of(typed, by_word))
+fn Spellings.words_of(self, key: Form) -> List<Word> {
+  claim are_words_of(result, key, @entries, @case)
+
+  words = key.split(' ').map(typed => @word_of(typed))
+  prove are_parts_of(words, key, @entries, @case)
 
   // A whole phrase is rarer than any of its words, and quicker to compare.
   if words.all(word => word.spellings.is_empty()) {
@@ -480,7 +529,7 @@ fn Finder.outer_hits(
       }
     }
   } by {
-    hit_is_near(self, index, start, end, clue, needle_ends, text, key)
+    hit_has_needle(self, index, start, end, clue, text, key)
   }
 
   hits
@@ -569,8 +618,19 @@ spec fn fits(needle: Needle, end: Int, text: Str, key: SearchKey) -> Bool {
 
 // Returns the phrases that own a needle that was found. No other can occur.
 fn Finder.candidates(self, ends: Ends) -> Set<Size> {
+  claim every index, pattern in @patterns {
+    if pattern.clues.all(clue => clue.needles.any(needle => ends.has(needle))) { result.has(index) }
+  }
+
   var indexes = Set<Size>()
-  for needle, _ in ends { indexes.extend(@owners.get(needle) else []) }
+  for needle, _ in ends {
+    invariant every done, _ in ends {
+      _rest.has(done) or every owner in (@owners.get(done) else []) { indexes.has(owner) }
+    }
+
+    indexes.extend(@owners.get(needle) else [])
+  }
+
   indexes
 }
 
@@ -584,6 +644,11 @@ fn Pattern.rarest_clue(self, ends: Ends) -> read Clue {
 }
 
 fn ends_of(clue: Clue, ends: Ends) -> List<Size> {
+  claim result.is_sorted()
+  claim every needle in clue.needles {
+    every end in (ends.get(needle) else []) { result.has(end) }
+  }
+
   var all = List<Size>()
   for needle in clue.needles { all.extend(ends.get(needle) else []) }
   all.sort()

@@ -120,12 +120,10 @@ test "a word is looked up with and without its punctuation, and with its case un
 }
 
 test "all of Unicode's P is taken off a word's ends, and nothing else" {
-  entries = tables.parse("x: y")
-  by_word = spellings_by_word(entries, :matters)
+  listed = Spellings(tables.parse("x: y"), :matters)
   for code in 0..=0x10ffff {
     char = Char.of(u32(code)) else continue
-    if char == ' ' { continue }
-    spellings = words_of("{char}x{char}{char}", by_word)[0].spellings.keys()
+    spellings = listed.word_of("{char}x{char}{char}").spellings.keys()
     is_punctuation = unicode.category(char).label.starts_with("P")
     expect spellings == if is_punctuation { ["{char}y{char}{char}"] } else { [] }
   }

@@ -74,3 +74,143 @@ proof fn first_words_mix(words: [Word], count: Int, piece: [u8], begins: Bool, e
     }
   }
 }
+
+// The number of spaces that a mix has after its first `count` words or between them.
+spec fn spaces_in(words: [Word], count: Int) -> Int { min(count, max(words.size - 1, 0)) }
+
+spec fn is_needle_for(needle: Needle, form: [u8], is_first: Bool, is_last: Bool) -> Bool {
+  needle.text == (if is_first { "" } else { " " }) + form + (if is_last { "" } else { " " })
+}
+
+// Each form has a needle, and only a spelling's needs an edge, at an end of the phrase.
+spec fn has_needles_for(needles: [Needle], word: Word, is_first: Bool, is_last: Bool) -> Bool {
+  any needle in needles {
+    is_needle_for(needle, word.typed, is_first, is_last)
+      and not needle.needs_edge_before
+      and not needle.needs_edge_after
+  }
+    and every spelling in word.spellings {
+      any needle in needles {
+        is_needle_for(needle, spelling, is_first, is_last)
+          and needle.needs_edge_before == is_first
+          and needle.needs_edge_after == is_last
+      }
+    }
+}
+
+spec fn is_clue_for(clue: Clue, words: [Word], at: Int) -> Bool {
+  0 <= at < words.size
+    and has_needles_for(clue.needles, words[at], at == 0, at == words.size - 1)
+    and clue.nearest == words[..at + 1].sum(word => word.shortest()) + spaces_in(words, at + 1)
+    and clue.farthest == words[..at + 1].sum(word => word.longest()) + spaces_in(words, at + 1)
+}
+
+// The first `count` words make a mix of this size, and then the piece ends or has a space.
+spec fn stops_at(
+  words: [Word],
+  count: Int,
+  piece: [u8],
+  size: Int,
+  begins: Bool,
+  ends: Bool,
+) -> Bool {
+  0 <= size <= piece.size
+    and 1 <= count <= words.size
+    and is_mix(words[..count], piece[..size], begins, ends or count < words.size)
+    and if count < words.size { piece.get(size) == ' ' } else { size == piece.size }
+}
+
+proof fn first_words_stop(words: [Word], count: Int, piece: [u8], begins: Bool, ends: Bool) {
+  decreases words.size
+  require is_mix(words, piece, begins, ends), 1 <= count <= words.size
+  claim any size in 0..=piece.size { stops_at(words, count, piece, size, begins, ends) }
+
+  if count < words.size {
+    prove every space in 0..piece.size {
+      if splits_at(words, piece, space, begins, ends) {
+        any size in 0..=piece.size { stops_at(words, count, piece, size, begins, ends) }
+      }
+    } by {
+      first_words_stop(words[..words.size - 1], count, piece[..space], begins, true)
+    }
+  } else {
+    prove stops_at(words, count, piece, piece.size, begins, ends)
+  }
+}
+
+proof fn clue_is_at_stop(
+  clue: Clue,
+  words: [Word],
+  at: Int,
+  piece: [u8],
+  size: Int,
+  begins: Bool,
+  ends: Bool,
+) {
+  require is_clue_for(clue, words, at), stops_at(words, at + 1, piece, size, begins, ends)
+  claim clue.is_in(piece, begins, ends)
+
+  is_last = at == words.size - 1
+  mix_is_text(words[..at + 1], piece[..size], begins, ends or not is_last)
+  size_is_bounded(words[..at + 1], piece[..size])
+  if at == 0 {
+    form_has_needle(clue, words[at], piece, 0, size, true, is_last, begins, ends)
+  } else {
+    prove every space in 0..size {
+      if splits_at(words[..at + 1], piece[..size], space, begins, ends or not is_last) {
+        clue.is_in(piece, begins, ends)
+      }
+    } by {
+      form_has_needle(clue, words[at], piece, space + 1, size, false, is_last, begins, ends)
+    }
+  }
+}
+
+proof fn form_has_needle(
+  clue: Clue,
+  word: Word,
+  piece: [u8],
+  start: Int,
+  end: Int,
+  is_first: Bool,
+  is_last: Bool,
+  begins: Bool,
+  ends: Bool,
+) {
+  require 0 <= start <= end <= piece.size, has_needles_for(clue.needles, word, is_first, is_last)
+  require is_form(word, piece[start..end], (begins or not is_first) and (ends or not is_last))
+  require if is_first { start == 0 } else { piece.get(start - 1) == ' ' }
+  require if is_last { end == piece.size } else { piece.get(end) == ' ' }
+
+  spec needle_end = if is_last { end } else { end + 1 }
+
+  require clue.nearest <= needle_end <= clue.farthest
+
+  claim clue.is_in(piece, begins, ends)
+
+  prove every needle in clue.needles {
+    if is_needle_for(needle, piece[start..end], is_first, is_last) {
+      appears_at(piece, needle.text, needle_end - needle.text.size)
+    }
+  }
+}
+
+proof fn clue_is_in_every_mix(clue: Clue, words: [Word], at: Int) {
+  require is_clue_for(clue, words, at)
+  claim clue.is_in_every_mix(words)
+
+  prove every piece: List<u8> {
+    every begins: Bool {
+      every ends: Bool {
+        if is_mix(words, piece, begins, ends) { clue.is_in(piece, begins, ends) }
+      }
+    }
+  } by {
+    first_words_stop(words, at + 1, piece, begins, ends)
+    prove every size in 0..=piece.size {
+      if stops_at(words, at + 1, piece, size, begins, ends) { clue.is_in(piece, begins, ends) }
+    } by {
+      clue_is_at_stop(clue, words, at, piece, size, begins, ends)
+    }
+  }
+}

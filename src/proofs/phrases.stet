@@ -68,20 +68,24 @@ proof fn hit_is_whole_characters(
   )
 }
 
-proof fn hit_is_near(
+proof fn hit_has_needle(
   finder: Finder,
   index: Int,
   start: Int,
   end: Int,
   clue: Clue,
-  needle_ends: [Size],
   text: Str,
   key: SearchKey,
 ) {
   require finder.is_hit(index, start, end, text, key), 0 <= index < finder.patterns.size
   require clue.is_in_every_mix(finder.patterns[index].words)
-  require has_needles(needle_ends, clue, text, key)
-  claim is_near(start, needle_ends, clue)
+  claim any needle in clue.needles {
+    any at in 0..=key.text.size {
+      appears_at(key.text, needle.text, at)
+        and fits(needle, at + needle.text.size, text, key)
+        and clue.nearest <= at + needle.text.size - start <= clue.farthest
+    }
+  }
 
   hit_is_whole_characters(finder, index, start, end, text, key)
   prove clue.is_in(
@@ -204,6 +208,17 @@ proof fn occurrence_has_needle(
   claim every clue in finder.patterns[index].clues { clue.needles.any(needle => ends.has(needle)) }
 
   occurrence_is_hit(finder, index, span, text, key)
+  prove every clue in finder.patterns[index].clues {
+    every start in 0..=key.text.size {
+      every end in 0..=key.text.size {
+        if finder.is_hit(index, start, end, text, key) {
+          clue.needles.any(needle => ends.has(needle))
+        }
+      }
+    }
+  } by {
+    hit_has_needle(finder, index, start, end, clue, text, key)
+  }
 }
 
 proof fn typed_occurs(finder: Finder, index: Int, text: Str, span: Span) {
@@ -223,12 +238,27 @@ proof fn typed_occurs(finder: Finder, index: Int, text: Str, span: Span) {
   }
 }
 
+proof fn no_table_no_spellings(word: Word, entries: [Entry], case: Case) {
+  require entries.size == 0, has_just(word.spellings, spellings_of(word.typed, entries, case))
+  claim word.spellings.size == 0
+
+  prove spellings_of(word.typed, entries, case).size == 0
+
+  if word.spellings.size > 0 { prove not word.spellings.has(word.spellings.key_at(0)) }
+}
+
 proof fn plain_occurs_as_typed(plain: Finder, index: Int, text: Str, span: Span) {
   require plain.entries.size == 0 and plain.occurs(index, text, span)
   claim plain.is_as_typed(index, text, span)
 
   key = phrase_key(plain.phrases[index], plain.case)
   words = plain.patterns[index].words
+  prove every word in words {
+    if are_parts_of(words, key, plain.entries, plain.case) { word.spellings.size == 0 }
+  } by {
+    no_table_no_spellings(word, plain.entries, plain.case)
+  }
+
   prove words.size == 1 and words[0].typed == key and words[0].spellings.size == 0
 }
 
