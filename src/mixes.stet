@@ -139,6 +139,8 @@ pub fn clues(words: [Word]) -> List<Clue> {
   var all = List<Clue>(), nearest = 0, farthest = 0
   for at, word in words {
     invariant all.size == at and every clue in all { clue.is_in_every_mix(words) }
+
+    // These are the least and the most that the words so far can take, with their spaces.
     invariant nearest == words[..at].sum(each_word => each_word.shortest()) + spaces_in(words, at)
     invariant farthest == words[..at].sum(each_word => each_word.longest()) + spaces_in(words, at)
 

@@ -265,7 +265,6 @@ fn Spellings.words_of(self, key: Form) -> List<Word> {
   claim are_words_of(result, key, @entries, @case)
 
   words = key.split(' ').map(typed => @word_of(typed))
-  prove are_parts_of(words, key, @entries, @case)
 
   // A whole phrase is rarer than any of its words, and quicker to compare.
   if words.all(word => word.spellings.is_empty()) {
@@ -496,14 +495,9 @@ fn Finder.outer_hits(
   for at, needle_end in needle_ends {
     invariant untried >= 0 and every i in 0..at { needle_ends[i] - clue.nearest < untried }
     invariant are_in_order(hits) and reached == (hits.last()?.end else 0)
-    invariant every hit in hits {
-      hit.start < untried and hit.end <= reached and @is_hit(index, hit.start, hit.end, text, key)
-    }
-
     invariant @covers_before(untried, hits, index, clue, needle_ends, text, key)
 
     first = max(untried, needle_end - clue.farthest)
-    prove every start in untried..first { not is_near(start, needle_ends, clue) }
     untried = max(first, needle_end - clue.nearest + 1)
     for start in first..untried {
       invariant are_in_order(hits) and reached == (hits.last()?.end else 0)

@@ -133,8 +133,6 @@ proof fn first_words_stop(words: [Word], count: Int, piece: [u8], begins: Bool, 
     } by {
       first_words_stop(words[..words.size - 1], count, piece[..space], begins, true)
     }
-  } else {
-    prove stops_at(words, count, piece, piece.size, begins, ends)
   }
 }
 

@@ -241,10 +241,6 @@ proof fn typed_occurs(finder: Finder, index: Int, text: Str, span: Span) {
 proof fn no_table_no_spellings(word: Word, entries: [Entry], case: Case) {
   require entries.size == 0, has_just(word.spellings, spellings_of(word.typed, entries, case))
   claim word.spellings.size == 0
-
-  prove spellings_of(word.typed, entries, case).size == 0
-
-  if word.spellings.size > 0 { prove not word.spellings.has(word.spellings.key_at(0)) }
 }
 
 proof fn plain_occurs_as_typed(plain: Finder, index: Int, text: Str, span: Span) {
