@@ -1,4 +1,6 @@
 # Reviews
+Both bugs below have been mended since. So have three of the owner's cases: curly apostrophes, a
+footnote's number, and a comma after a phrase's word. README.md says what holds today.
 
 ## 2027-01-07, at 1f4e337
 One bug, about time and memory. I found no wrong answer and no panic.
