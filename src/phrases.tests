@@ -111,7 +111,7 @@ test "lines for a word add up, but work one way and don't chain" {
   expect respelled_in("the ye yee þe", "ye", contents) == ["4:ye", "7:yee"]
 }
 
-test "a word is looked up with and without its punctuation, and with its case unless that's ignored" {
+test "a word is looked up with and without punctuation, and with its case unless that's ignored" {
   expect respelled_in("syr, syr", "sir,", "sir: syr") == ["0:syr,"]
   expect respelled_in("syr, syr.,", "sir.,", "sir.: syr").is_empty()
   expect respelled_in("syr, syr", "sir,", "sir,: syr") == ["0:syr", "5:syr"]
