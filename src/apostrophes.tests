@@ -1,8 +1,6 @@
 // Tests that the whole program takes the three apostrophes to be alike.
-import server/scenarios
 import server/scenarios { run_command, write_file }
-import ./commands { printed, run_with }
-import ./main
+import ./helpers { all_code_points, printed, run_with, with_files }
 import ./search_key { Case, SearchKey }
 
 test "any apostrophe finds the others, and rows and tallies show the file's own" with scenarios {
@@ -78,7 +76,7 @@ test "changing apostrophes in a file, a phrase or a table never changes a count"
   if needs_whole_words { arguments.add(" --whole-words") }
 
   var counts = List<List<Text>>()
-  scenarios.run(main.main, autostart: false, () => {
+  with_files([], () => {
     for run in 0..2 {
       write_file("file", spell(file, run))
       write_file("list", phrases.map(phrase => "o{spell(phrase, run)}\n").join(""))
@@ -94,8 +92,7 @@ test "changing apostrophes in a file, a phrase or a table never changes a count"
 test "no other character is like an apostrophe, and a ligature isn't like its letters" {
   case: Case = each(:matters, :ignored)
   var alike = ""
-  for code in 0..=0x10ffff {
-    char = Char.of(u32(code)) else continue
+  for char in all_code_points() {
     if SearchKey("{char}", case).text == "'" { alike.push_char(char) }
   }
 

@@ -1,6 +1,6 @@
 // Runs the real main on files with broken words, on a simulated machine.
-import server/scenarios { CommandResult }
-import ./commands { printed, run_with }
+import server/scenarios
+import ./helpers { printed, run_with }
 
 test "a broken word is searched, shown and tallied as one" with scenarios {
   files: List<(Str, [u8])> = [

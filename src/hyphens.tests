@@ -1,3 +1,5 @@
+import ./helpers { all_code_points }
+
 test break_between {
   "the com- ", "  mon good" => Break { end: 7, start: 2, may_compose: false }
   "the com", "mon good"     => none
@@ -33,8 +35,7 @@ test half_start {
 
 test "each part of a broken word may be just the code points that README.md gives" {
   var hyphens = ""
-  for code in 0..=0x10ffff {
-    char = Char.of(u32(code)) else continue
+  for char in all_code_points() {
     class = unicode.category(char).label.bytes[0]
     if half_end("a{char}") is not none { hyphens.push_char(char) }
     expect (half_end("{char}-") is not none) == (class is 'L' | 'M')
@@ -47,7 +48,7 @@ test "each part of a broken word may be just the code points that README.md give
 }
 
 test "no other letter composes with what's before it, and none changes the size of that" {
-  chars = List.filled_by(0x110000, code => code).filter_map(code => Char.of(u32(code)))
+  chars = all_code_points()
   var later_parts = Set<Char>()
   for char in chars {
     parts = unicode.nfd("{char}").char_list()

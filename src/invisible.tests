@@ -1,15 +1,14 @@
 // Tests that the whole program reads its input as though the invisible characters weren't there.
 import server/scenarios { CommandResult, run_command, write_file }
 import ./document
-import ./main
+import ./helpers { all_code_points, with_files }
 
 const invisible = "\u{ad}\u{61c}\u{200b}\u{200e}\u{200f}\u{202a}\u{202b}\u{202c}\u{202d}\u{202e}"
   + "\u{2060}\u{2066}\u{2067}\u{2068}\u{2069}\u{feff}"
 
 test "those characters are left out, and no others" {
   var left_out = ""
-  for code in 0..=0x10ffff {
-    char = Char.of(u32(code)) else continue
+  for char in all_code_points() {
     if document.prepare("{char}").is_empty() { left_out.push_char(char) }
   }
 
@@ -61,7 +60,7 @@ test "invisible characters in a file, a phrase or a list never change the concor
   ignores_case: Bool,
 ) with scenarios {
   options = "-w {width}{if ignores_case { " -i" } else { "" }}"
-  scenarios.run(main.main, autostart: false, () => {
+  with_files([], () => {
     var outcomes = List<(CommandResult, CommandResult)>()
     for has_marks in [false, true] {
       write_file("file", file.text(has_marks))

@@ -3,16 +3,15 @@ import exec { Script }
 import io
 import sim
 import server/scenarios { CommandResult, run_command, write_file }
+import ./helpers { printed, refused, with_files }
 
 fn with_letters(scene: fn()) {
   files: List<(Str, [u8])> = [
     ("ann.txt", "Dear Sir,\nFor the common good faith is needed.\n"),
     ("ben.txt", "Good faith, and the common\ngood.\n"),
   ]
-  scenarios.run(main, autostart: false, files: files, scene)
+  with_files(files, scene)
 }
-
-fn printed(lines: [Str]) -> CommandResult { CommandResult { stdout: lines.join("\n") + "\n" } }
 
 test "the spec's overlapping phrases both appear" with scenarios {
   with_letters(() => {
@@ -162,7 +161,7 @@ test "a whole word may touch a footnote's number, but no other number or supersc
     with scenarios {
   text = "good faith¹ and\n²⁰good faith⁴⁹\ngood faith1\ngood faithᵉ\ngood faith₂\ngood faith½\n"
     + "good² faith\n"
-  scenarios.run(main, autostart: false, files: [("a.txt", text)], () => {
+  with_files([("a.txt", text)], () => {
     expect run_command("--whole-words -w 0 -p 'good faith' a.txt") == printed([
       "good faith (2 occurrences)",
       "  a.txt:1  [good faith]",
@@ -198,8 +197,7 @@ test "a tally has commas for thousands, and all that's in the brackets" with sce
 
 test "a list of phrases that's missing or blank is refused" with scenarios {
   with_letters(() => {
-    expect run_command("-p Sir -f list ann.txt")
-      == CommandResult { exit_code: 1, stderr: "concordance: \"list\": no such file or folder\n" }
+    expect run_command("-p Sir -f list ann.txt") == refused([`"list": no such file or folder`])
 
     write_file("list", " \n")
     outcome = run_command("-f list ann.txt")
@@ -217,11 +215,8 @@ test "a file that's named twice is searched once" with scenarios {
 test "every file that can't be read is named, and nothing is printed" with scenarios {
   with_letters(() => {
     write_file("latin1.txt", ['c', 'a', 'f', 0xe9])
-    expect run_command("-p good gone.txt ann.txt latin1.txt") == CommandResult {
-      exit_code: 1,
-      stderr: "concordance: \"gone.txt\": no such file or folder\n"
-        + "concordance: \"latin1.txt\": it isn't UTF-8 text\n",
-    }
+    expect run_command("-p good gone.txt ann.txt latin1.txt")
+      == refused([`"gone.txt": no such file or folder`, `"latin1.txt": it isn't UTF-8 text`])
   })
 }
 
@@ -236,10 +231,7 @@ test "a file or a list in UTF-16 is refused, even with no byte-order mark" with 
   with_letters(() => {
     write_file("ben.txt", utf16("I write in good faith.\r\n", is_big_endian: false))
     write_file("list", utf16("good faith\r\n", is_big_endian: true))
-    expect run_command(arguments) == CommandResult {
-      exit_code: 1,
-      stderr: "concordance: \"{name}\": it has a NUL byte, and may be UTF-16\n",
-    }
+    expect run_command(arguments) == refused(["\"{name}\": it has a NUL byte, and may be UTF-16"])
   })
 }
 
@@ -254,13 +246,13 @@ test "every list and file that isn't text is named, and nothing is printed" (
   faults: [(Fault, u16)?; 4],
 ) with scenarios {
   text = "good faith\r\n".repeat(1000).into_bytes()
-  scenarios.run(main, autostart: false, () => {
-    var messages = ""
+  with_files([], () => {
+    var messages = List<Text>()
     for index, name in ["list1", "list2", "file1", "file2"] {
       if faults[index] is some((fault, offset)) {
         at = min(Int(offset), text.size)
         write_file(name, concat([text[..at], fault.inserted, text[at..]]))
-        messages.add("concordance: \"{name}\": {fault.message}\n")
+        messages.push("\"{name}\": {fault.message}")
       } else {
         write_file(name, "good")
       }
@@ -270,7 +262,7 @@ test "every list and file that isn't text is named, and nothing is printed" (
       == if messages.is_empty() {
         printed(["good (2 occurrences)", "  file1:1  [good]", "  file2:1  [good]"])
       } else {
-        CommandResult { exit_code: 1, stderr: messages }
+        refused(messages.map(message => message[..]))
       }
   })
 }
@@ -279,11 +271,8 @@ test "a folder, or a file that she may not read, stops the concordance too" with
   with_letters(() => {
     write_file("box/cy.txt", "good")
     scenarios.main_host().edit_disk((edit disk) => disk.denied = ["ben.txt"])
-    expect run_command("-p good box ben.txt ann.txt") == CommandResult {
-      exit_code: 1,
-      stderr: "concordance: \"box\": it's a folder\n"
-        + "concordance: \"ben.txt\": access is denied\n",
-    }
+    expect run_command("-p good box ben.txt ann.txt")
+      == refused([`"box": it's a folder`, `"ben.txt": access is denied`])
   })
 }
 
@@ -307,7 +296,7 @@ fn save_both(first: Str, second: Str) {
 test "every file is listed, whenever another program saves some of them" with scenarios {
   (first, second) = (each("a", "b", "c"), each("a", "b", "c"))
   operation = each(1..=25)
-  scenarios.run(main, autostart: false, () => {
+  with_files([], () => {
     for name in ["a", "b", "c"] { write_file(name, "x in {name}") }
     (outcome, saved) = sim.pause_at_file_operation(
       operation,
@@ -325,17 +314,12 @@ test "every file is listed, whenever another program saves some of them" with sc
 test "a file's name can't garble the terminal, in a row or in a message" with scenarios {
   with_letters(() => {
     name = "a\u{1b}[2J\n\u{202e}"
-    expect run_command("-p x '{name}'") == CommandResult {
-      exit_code: 1,
-      stderr: `concordance: "a\x1b[2J\x0a\xe2\x80\xae": no such file or folder` + "\n",
-    }
+    expect run_command("-p x '{name}'")
+      == refused([`"a\x1b[2J\x0a\xe2\x80\xae": no such file or folder`])
 
     write_file(name, "x\u{0}\u{1b}[2J")
-    expect run_command("-p x '{name}'") == CommandResult {
-      exit_code: 1,
-      stderr: `concordance: "a\x1b[2J\x0a\xe2\x80\xae": it has a NUL byte, and may be UTF-16`
-        + "\n",
-    }
+    expect run_command("-p x '{name}'")
+      == refused([`"a\x1b[2J\x0a\xe2\x80\xae": it has a NUL byte, and may be UTF-16`])
 
     write_file(name, "x")
     expect run_command("-p x '{name}'")
@@ -422,10 +406,6 @@ test "quitting the pager early is fine, but a pager that fails is reported" with
     write_file("a", "x\n".repeat(6000))
     Exec.register("sh", Script { code })
     expect run_on_terminal("-p x -w 0 a")
-      == if code == 0 {
-        CommandResult {}
-      } else {
-        CommandResult { exit_code: 1, stderr: "concordance: the pager exited with 127\n" }
-      }
+      == if code == 0 { CommandResult {} } else { refused(["the pager exited with 127"]) }
   })
 }

@@ -1,3 +1,4 @@
+import ./helpers { all_code_points }
 import ./tables
 
 fn finder_of(typed: [Str], case: Case) -> Finder {
@@ -43,17 +44,8 @@ test "Turkish capitals match their small letters" {
   expect found_in("İyi Işık", ["iyi", "ışık"], :matters).is_empty()
 }
 
-// No letter beyond this has a case.
-const last_cased_code = 0x1ffff
-
 fn letters_with_case() -> List<Char> {
-  var letters = List<Char>()
-  for code in 0..=last_cased_code {
-    char = Char.of(u32(code)) else continue
-    if unicode.is_upper(char) or unicode.is_lower(char) { letters.push(char) }
-  }
-
-  letters
+  all_code_points().filter(char => unicode.is_upper(char) or unicode.is_lower(char))
 }
 
 fn expect_same_but_for_case(typed: Str, written: Str) {
@@ -121,8 +113,7 @@ test "a word is looked up with and without punctuation, and with its case unless
 
 test "all of Unicode's P is taken off a word's ends, and nothing else" {
   listed = Spellings(tables.parse("x: y"), :matters)
-  for code in 0..=0x10ffff {
-    char = Char.of(u32(code)) else continue
+  for char in all_code_points() {
     spellings = listed.word_of("{char}x{char}{char}").spellings.keys()
     is_punctuation = unicode.category(char).label.starts_with("P")
     expect spellings == if is_punctuation { ["{char}y{char}{char}"] } else { [] }

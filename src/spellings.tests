@@ -1,10 +1,6 @@
 // Runs the real main with tables of spellings, on a simulated machine.
-import server/scenarios { CommandResult }
-import ./commands { printed, run_with }
-
-fn refused(messages: [Str]) -> CommandResult {
-  CommandResult { exit_code: 1, stderr: messages.map(text => "concordance: {text}\n").join("") }
-}
+import server/scenarios
+import ./helpers { printed, refused, run_with }
 
 test "every mix of spellings is listed and tallied under its phrase" with scenarios {
   files: List<(Str, [u8])> = [

@@ -1,0 +1,28 @@
+// Helpers that the tests share. There are no tests here.
+import server/scenarios { CommandResult, run_command }
+import ./main
+
+// Runs the real main once, on a simulated machine that has these files.
+pub fn run_with(files: [(Str, [u8])], arguments: Str) -> CommandResult {
+  var outcome = CommandResult {}
+  with_files(files, () => outcome = run_command(arguments))
+  outcome
+}
+
+// This is for a test that runs several commands on one machine, or sets up more than its files.
+pub fn with_files(files: [(Str, [u8])], scene: fn()) {
+  scenarios.run(main.main, autostart: false, files: files, scene)
+}
+
+// The result of a run that prints these lines.
+pub fn printed(lines: [Str]) -> CommandResult { CommandResult { stdout: lines.join("\n") + "\n" } }
+
+// The result of a run that fails with these messages, and prints no concordance.
+pub fn refused(messages: [Str]) -> CommandResult {
+  CommandResult { exit_code: 1, stderr: messages.map(text => "concordance: {text}\n").join("") }
+}
+
+// Returns them in order, without the surrogates, which no text can have.
+pub fn all_code_points() -> List<Char> {
+  List.filled_by(0x110000, code => code).filter_map(code => Char.of(u32(code)))
+}
