@@ -1,7 +1,7 @@
 // Tests that the whole program reads its input as though the invisible characters weren't there.
 import server/scenarios { CommandResult, run_command, write_file }
 import ./document
-import ./helpers { all_code_points, with_files }
+import ./helpers { all_code_points, printed, run_with, with_files }
 
 const invisible = "\u{ad}\u{61c}\u{200b}\u{200e}\u{200f}\u{202a}\u{202b}\u{202c}\u{202d}\u{202e}"
   + "\u{2060}\u{2066}\u{2067}\u{2068}\u{2069}\u{feff}"
@@ -13,6 +13,72 @@ test "those characters are left out, and no others" {
   }
 
   expect left_out == invisible
+}
+
+test "a soft hyphen doesn't hide a phrase, and takes no width" with scenarios {
+  files: List<(Str, [u8])> = [
+    ("ann.txt", "Dear Sir,\nFor the com\u{ad}mon go\u{ad}od faith is need\u{ad}ed.\n"),
+  ]
+  expect run_with(files, "-w 8 -p 'the common good' -p 'good faith' ann.txt") == printed([
+    "the common good (1 occurrence)",
+    "  ann.txt:2  ir, For [the common good] faith i",
+    "",
+    "good faith (1 occurrence)",
+    "  ann.txt:2   common [good faith] is need",
+  ])
+}
+
+test "invisible characters don't break a run of spaces, or change line numbers" with scenarios {
+  files: List<(Str, [u8])> = [
+    (
+      "a.txt",
+      "in \u{200b}good \u{200b} faith\u{200b}, or\n\u{200b}\nin good\u{2060}\n\u{feff}faith.\n",
+    ),
+  ]
+  expect run_with(files, "-w 4 -p 'good faith' a.txt") == printed([
+    "good faith (2 occurrences)",
+    "  a.txt:1   in [good  faith], or",
+    "  a.txt:3   in [good faith].",
+  ])
+}
+
+test "direction marks aren't shown, but other control characters are" with scenarios {
+  files: List<(Str, [u8])> = [
+    ("a.txt", "\u{202e}so \u{2066}good\u{200f} fa\u{200e}ith\u{2069}\u{61c} \u{1b}[2J\u{202c}\n"),
+  ]
+  expect run_with(files, "-w 6 -p 'good faith' a.txt")
+    == printed(["good faith (1 occurrence)", "  a.txt:1  so [good faith] \u{fffd}[2J"])
+}
+
+test "invisible characters neither tell phrases apart nor part an accent" with scenarios {
+  files: List<(Str, [u8])> = [
+    ("list", "\u{200b} \u{ad}\nbonne\u{200b} volonté\n"),
+    ("a.txt", "de bonne volonte\u{ad}\u{301}.\n"),
+  ]
+  expect run_with(files, "-i -p 'Bonne vo\u{ad}lonté' -f list a.txt")
+    == printed(["Bonne volonté (1 occurrence)", "  a.txt:1  de [bonne volonté]."])
+}
+
+test "the joiners are part of a word's spelling" with scenarios {
+  files: List<(Str, [u8])> = [
+    ("a.txt", "go\u{200c}od faith\ngo\u{200d}od faith\ngo\u{200b}od faith\n"),
+  ]
+  expect run_with(files, "-w 0 -p 'good faith' a.txt")
+    == printed(["good faith (1 occurrence)", "  a.txt:3  [good faith]"])
+}
+
+test "lists that were joined into one may each have a byte-order mark" with scenarios {
+  files: List<(Str, [u8])> = [
+    ("list", "\u{feff}Sir\r\n\u{feff}needed\r\n"),
+    ("ann.txt", "Dear Sir,\nFor the common good faith is needed.\n"),
+  ]
+  expect run_with(files, "-f list -w 0 ann.txt") == printed([
+    "Sir (1 occurrence)",
+    "  ann.txt:1  [Sir]",
+    "",
+    "needed (1 occurrence)",
+    "  ann.txt:2  [needed]",
+  ])
 }
 
 table Piece | text: Str {

@@ -1,5 +1,4 @@
-// These tests run the real main on a simulated machine.
-import exec { Script }
+// Runs the real main on a simulated machine, to test its command line and how it reads its inputs.
 import io
 import sim
 import server/scenarios { CommandResult, run_command, write_file }
@@ -50,121 +49,6 @@ test "the phrases in a list come after those on the command line" with scenarios
     "Dear (1 occurrence)",
     "  ann.txt:1  [Dear]",
   ])
-}
-
-test "lists that were joined into one may each have a byte-order mark" with scenarios {
-  files: List<(Str, [u8])> = [("list", "\u{feff}Sir\r\n\u{feff}needed\r\n"), ("ann.txt", ann)]
-  expect run_with(files, "-f list -w 0 ann.txt") == printed([
-    "Sir (1 occurrence)",
-    "  ann.txt:1  [Sir]",
-    "",
-    "needed (1 occurrence)",
-    "  ann.txt:2  [needed]",
-  ])
-}
-
-test "a soft hyphen doesn't hide a phrase, and takes no width" with scenarios {
-  files: List<(Str, [u8])> = [
-    ("ann.txt", "Dear Sir,\nFor the com\u{ad}mon go\u{ad}od faith is need\u{ad}ed.\n"),
-  ]
-  expect run_with(files, "-w 8 -p 'the common good' -p 'good faith' ann.txt") == printed([
-    "the common good (1 occurrence)",
-    "  ann.txt:2  ir, For [the common good] faith i",
-    "",
-    "good faith (1 occurrence)",
-    "  ann.txt:2   common [good faith] is need",
-  ])
-}
-
-test "invisible characters don't break a run of spaces, or change line numbers" with scenarios {
-  files: List<(Str, [u8])> = [
-    (
-      "a.txt",
-      "in \u{200b}good \u{200b} faith\u{200b}, or\n\u{200b}\nin good\u{2060}\n\u{feff}faith.\n",
-    ),
-  ]
-  expect run_with(files, "-w 4 -p 'good faith' a.txt") == printed([
-    "good faith (2 occurrences)",
-    "  a.txt:1   in [good  faith], or",
-    "  a.txt:3   in [good faith].",
-  ])
-}
-
-test "direction marks aren't shown, but other control characters are" with scenarios {
-  files: List<(Str, [u8])> = [
-    ("a.txt", "\u{202e}so \u{2066}good\u{200f} fa\u{200e}ith\u{2069}\u{61c} \u{1b}[2J\u{202c}\n"),
-  ]
-  expect run_with(files, "-w 6 -p 'good faith' a.txt")
-    == printed(["good faith (1 occurrence)", "  a.txt:1  so [good faith] \u{fffd}[2J"])
-}
-
-test "invisible characters neither tell phrases apart nor part an accent" with scenarios {
-  files: List<(Str, [u8])> = [
-    ("list", "\u{200b} \u{ad}\nbonne\u{200b} volonté\n"),
-    ("a.txt", "de bonne volonte\u{ad}\u{301}.\n"),
-  ]
-  expect run_with(files, "-i -p 'Bonne vo\u{ad}lonté' -f list a.txt")
-    == printed(["Bonne volonté (1 occurrence)", "  a.txt:1  de [bonne volonté]."])
-}
-
-test "the joiners are part of a word's spelling" with scenarios {
-  files: List<(Str, [u8])> = [
-    ("a.txt", "go\u{200c}od faith\ngo\u{200d}od faith\ngo\u{200b}od faith\n"),
-  ]
-  expect run_with(files, "-w 0 -p 'good faith' a.txt")
-    == printed(["good faith (1 occurrence)", "  a.txt:3  [good faith]"])
-}
-
-test "a whole word may touch punctuation, but no letter, mark, number or joiner" with scenarios {
-  files: List<(Str, [u8])> = [
-    (
-      "a.txt",
-      "king's kings\nasking king2\nex-king\nking\u{ad}dom king\u{200c}s\nọkọ\u{300} ọkọ\nsir,and\n",
-    ),
-  ]
-  expect run_with(files, "-w 3 --whole-words --tally -p king -p ọkọ -p sir, a.txt") == printed([
-    "king (2 occurrences)",
-    "  = king (2)",
-    "  a.txt:1     [king]'s ",
-    "  a.txt:3  ex-[king] ki",
-    "",
-    "ọkọ (1 occurrence)",
-    "  = ọkọ (1)",
-    "  a.txt:5  kọ\u{300} [ọkọ] si",
-    "",
-    "sir, (1 occurrence)",
-    "  = sir, (1)",
-    "  a.txt:6  kọ [sir,]and",
-  ])
-}
-
-test "a whole word may touch a footnote's number, but no other number or superscript"
-    with scenarios {
-  text = "good faith¹ and\n²⁰good faith⁴⁹\ngood faith1\ngood faithᵉ\ngood faith₂\ngood faith½\n"
-    + "good² faith\n"
-  expect run_with([("a.txt", text)], "--whole-words -w 0 -p 'good faith' a.txt")
-    == printed(["good faith (2 occurrences)", "  a.txt:1  [good faith]", "  a.txt:2  [good faith]"])
-}
-
-test "a tally counts the forms in every file, and keeps their case" with scenarios {
-  files: List<(Str, [u8])> = [("cy.txt", "good \t\n faith"), ("ann.txt", ann), ("ben.txt", ben)]
-  expect run_with(files, "-i --tally -w 0 -p 'ill will' -p 'GOOD FAITH' ben.txt ann.txt cy.txt")
-    == printed([
-      "ill will (0 occurrences)",
-      "",
-      "GOOD FAITH (3 occurrences)",
-      "  = good faith (2)",
-      "  = Good faith (1)",
-      "  ben.txt:1  [Good faith]",
-      "  ann.txt:2  [good faith]",
-      "  cy.txt:1   [good    faith]",
-    ])
-}
-
-test "a tally has commas for thousands, and all that's in the brackets" with scenarios {
-  files: List<(Str, [u8])> = [("a", "q\u{303} " + "q ".repeat(1000))]
-  expect run_with(files, "--tally -w 0 -p q a").stdout.lines()[..4]
-    == ["q (1,001 occurrences)", "  = q (1,000)", "  = q\u{303} (1)", "  a:1  [q\u{303}]"]
 }
 
 test "a list of phrases that's missing or blank is refused" with scenarios {
@@ -299,63 +183,4 @@ test "a mistake on the command line exits with 2" with scenarios {
   outcome = run_with([("ann.txt", ann)], mistake.arguments)
   expect outcome.exit_code == 2 and outcome.stdout == ""
   expect outcome.stderr.contains(mistake.message)
-}
-
-// The simulated terminal has 80 columns and 24 rows.
-fn run_on_terminal(arguments: Str) -> CommandResult {
-  run_command("PAGER=my-pager {arguments}", has_terminal: true)
-}
-
-test "output that fits on the screen isn't paged" with scenarios {
-  with_files([("a", "x\n".repeat(22))], () => {
-    expect run_on_terminal("-p x -w 0 a").stdout.lines().size == 23
-    expect Exec.calls.is_empty()
-  })
-}
-
-test "longer output goes to the user's pager, all of it" with scenarios {
-  count = each(23, 6000)
-  with_files([("a", "x\n".repeat(count))], () => {
-    plain = run_command("PAGER=my-pager -p x -w 0 a")
-    expect plain.stdout.lines().size == count + 1 and Exec.calls.is_empty()
-
-    Exec.register("sh", Script { steps: [:read_to_end] })
-    expect run_on_terminal("-p x -w 0 a") == CommandResult {}
-    expect Exec.calls.size == 1 and Exec.calls[0][2].ends_with("exec my-pager")
-    expect Exec.stdin_of(0) == plain.stdout
-  })
-}
-
-test "a tally counts toward the length" with scenarios {
-  with_files([("a", "x\n".repeat(22))], () => {
-    Exec.register("sh", Script { steps: [:read_to_end] })
-    expect run_on_terminal("--tally -p x -w 0 a") == CommandResult {}
-    expect Exec.stdin_of(0) == run_command("--tally -p x -w 0 a").stdout
-  })
-}
-
-test "lines that wrap count toward the length" with scenarios {
-  with_files([("a", "{"-".repeat(50)}x{"-".repeat(50)}\n".repeat(12))], () => {
-    Exec.register("sh", Script { steps: [:read_to_end] })
-    expect run_on_terminal("-p x -w 50 a") == CommandResult {}
-    expect Exec.calls.size == 1
-  })
-}
-
-test "a wide character that won't fit at the end of a row starts the next" with scenarios {
-  with_files([("a", "{"善".repeat(37)}-x{"-".repeat(75)}\n".repeat(9))], () => {
-    // Each of the 9 lines has 160 columns, but a 善 falls on the 80th, so it takes 3 rows.
-    Exec.register("sh", Script { steps: [:read_to_end] })
-    expect run_on_terminal("-p x -w 75 a") == CommandResult {}
-    expect Exec.calls.size == 1
-  })
-}
-
-test "quitting the pager early is fine, but a pager that fails is reported" with scenarios {
-  code = each(0, 127)
-  with_files([("a", "x\n".repeat(6000))], () => {
-    Exec.register("sh", Script { code })
-    expect run_on_terminal("-p x -w 0 a")
-      == if code == 0 { CommandResult {} } else { refused(["the pager exited with 127"]) }
-  })
 }
