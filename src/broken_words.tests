@@ -134,6 +134,22 @@ test "a row keeps its own line, in a broken word and after it" with scenarios {
   ])
 }
 
+test "a match in a second half is on that line, but a composed syllable is on its first"
+    with scenarios {
+  files: List<(Str, [u8])> = [
+    ("a.txt", "The common-\n  wealth of\nwealth\n"),
+    ("b.txt", "\u{1112}-\n\u{1161}-\n \u{11ab}글\n"),
+  ]
+  expect run_with(files, "--join-hyphens -w 4 -p wealth -p 한글 a.txt b.txt") == printed([
+    "wealth (2 occurrences)",
+    "  a.txt:2  mmon[wealth] of ",
+    "  a.txt:3   of [wealth]",
+    "",
+    "한글 (1 occurrence)",
+    "  b.txt:1  [한글]",
+  ])
+}
+
 // The last six are letters that Unicode composes with one another, in Korean and in Kirat Rai.
 table Piece | text: Str   | is_letter: Bool {
   small     | "e"         | true

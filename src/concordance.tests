@@ -1,3 +1,6 @@
+import server/scenarios
+import ./helpers { printed, run_with }
+
 fn lines_of(typed: [Str], files: [(Str, Str)], width: Width) -> List<Text> {
   given = typed.map(each_typed => phrases.parse(each_typed) else panic("a blank phrase"))
   var concordance = Concordance(Finder(given, :matters)), lines = List<Text>()
@@ -35,6 +38,18 @@ test "the phrases line up, whatever is before them" {
     "  a:1       one [x]",
     "  手紙:10   共善[x]",
   ]
+}
+
+test "wide characters and marks are measured in columns, in names and in windows" with scenarios {
+  files: List<(Str, [u8])> = [("a.txt", "one x q\u{303} two\n"), ("手紙.txt", "公共善x公共善\n")]
+  expect run_with(files, "-w 5 -p x -p q a.txt 手紙.txt") == printed([
+    "x (2 occurrences)",
+    "  a.txt:1     one [x] q\u{303} tw",
+    "  手紙.txt:1  共善[x]公共",
+    "",
+    "q (1 occurrence)",
+    "  a.txt:1  ne x [q\u{303}] two",
+  ])
 }
 
 test "a huge width adds no more padding than is needed" {

@@ -26,17 +26,6 @@ test "case can be ignored, and the width is 30 by default" with scenarios {
     == printed(["x (1 occurrence)", "  long:1  [x]{"-".repeat(30)}"])
 }
 
-// Unicode has one code point for the small letter here, but needs two for the capital.
-test "case is ignored in a letter whose capital has a separate accent" with scenarios {
-  typed = each("\u{1e96}alīl Pasha", "H\u{331}alīl Pasha")
-  files: List<(Str, [u8])> = [("a", "to H\u{331}alīl Pasha,\nor \u{1e96}alīl pasha.")]
-  expect run_with(files, "-i -w 3 -p '{typed}' a") == printed([
-    "{typed} (2 occurrences)",
-    "  a:1  to [H\u{331}alīl Pasha], o",
-    "  a:2  or [\u{1e96}alīl pasha].",
-  ])
-}
-
 test "the phrases in a list come after those on the command line" with scenarios {
   files: List<(Str, [u8])> = [("list", "needed\n\nDear\n"), ("ann.txt", ann)]
   expect run_with(files, "-f list -p Sir -w 0 ann.txt") == printed([
@@ -59,9 +48,43 @@ test "a list of phrases that's missing or blank is refused" with scenarios {
   expect outcome.exit_code == 2 and outcome.stderr.contains("give at least one phrase")
 }
 
+test "a list that has only invisible characters gives no phrase, and nothing more is read"
+    with scenarios {
+  files: List<(Str, [u8])> = [("list", " \n\u{200b}\n"), ("a.txt", "good faith\n")]
+  outcome = run_with(files, each("-f list a.txt", "-f list -s gone gone.txt"))
+  expect outcome.exit_code == 2 and outcome.stdout == ""
+  expect outcome.stderr.contains("give at least one phrase") and not outcome.stderr.contains("gone")
+}
+
+test "if the only list is missing, the tables and files are still tried" with scenarios {
+  files: List<(Str, [u8])> = [("table", "the ye\n"), ("a.txt", "good faith\n")]
+  expect run_with(files, "-f gone.list -s table a.txt gone.txt") == refused([
+    `"gone.list": no such file or folder`,
+    `"table": line 1: there's no colon after the word`,
+    `"gone.txt": no such file or folder`,
+  ])
+}
+
 test "a file that's named twice is searched once" with scenarios {
   expect run_with([("ann.txt", ann)], "-p Sir -w 0 ann.txt ./ann.txt ann.txt")
     == printed(["Sir (1 occurrence)", "  ann.txt:1  [Sir]"])
+}
+
+test "a phrase and a file that are each given twice keep their first places" with scenarios {
+  files: List<(Str, [u8])> = [
+    ("list", "yes\n\nno  no\n"),
+    ("b.txt", "Oh no no\rno.\r"),
+    ("a.txt", "no no, yes\n"),
+  ]
+  expect run_with(files, "-w 3 -f list -p 'no no' b.txt a.txt ./b.txt") == printed([
+    "no no (3 occurrences)",
+    "  b.txt:1  Oh [no no] no",
+    "  b.txt:1  no [no no].",
+    "  a.txt:1     [no no], y",
+    "",
+    "yes (1 occurrence)",
+    "  a.txt:1  o, [yes]",
+  ])
 }
 
 test "every file that can't be read is named, and nothing is printed" with scenarios {

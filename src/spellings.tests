@@ -177,6 +177,26 @@ test "a word is also looked up whole, and keeps the punctuation in its middle" w
   ])
 }
 
+test "a word's outer punctuation comes off all at once, and may be an apostrophe" with scenarios {
+  files: List<(Str, [u8])> = [
+    ("table", "Mr.: Mister\nMr: Mstr\ntis: tys\nthe: ye\nye: the\n"),
+    ("a.txt", "Mister, Mstr., Mister.,\n'tys ye\n"),
+  ]
+  expect run_with(files, "-w 0 -s table -p Mr., -p ’tis -p the -p ye a.txt") == printed([
+    "Mr., (1 occurrence)",
+    "  a.txt:1  [Mstr.,]",
+    "",
+    "’tis (1 occurrence)",
+    "  a.txt:2  ['tys]",
+    "",
+    "the (1 occurrence)",
+    "  a.txt:2  [ye]",
+    "",
+    "ye (1 occurrence)",
+    "  a.txt:2  [ye]",
+  ])
+}
+
 test "a spelling still needs the edge of a word where it has no punctuation" with scenarios {
   files: List<(Str, [u8])> = [
     ("table", "lord: lorde\n"),
@@ -202,6 +222,27 @@ test "a phrase can have twelve words with ten spellings each" with scenarios {
   text = "{mix}\n{mix.replace("nineh", "ninek")}\n{phrase}\n"
   expect run_with([("table", lines.join("")), ("a.txt", text)], "-w 0 -s table -p '{phrase}' a.txt")
     == printed(["{phrase} (2 occurrences)", "  a.txt:1  [{mix}]", "  a.txt:3  [{phrase}]"])
+}
+
+test "a phrase is found whichever of its words is the rarest in each file" with scenarios {
+  files: List<(Str, [u8])> = [
+    ("table", "common: comon\nthe: ye\nMajesty: M\n"),
+    ("a.txt", "the end, the law, the rest, ye comon good\n"),
+    ("b.txt", "comon land, common law, comon law, the common good\nhis Mayor, his M\n"),
+  ]
+  arguments = "-w 0 -s table -p 'the common good' -p 'common law' -p 'his Majesty' a.txt b.txt"
+  expect run_with(files, arguments) == printed([
+    "the common good (2 occurrences)",
+    "  a.txt:1  [ye comon good]",
+    "  b.txt:1  [the common good]",
+    "",
+    "common law (2 occurrences)",
+    "  b.txt:1  [common law]",
+    "  b.txt:1  [comon law]",
+    "",
+    "his Majesty (1 occurrence)",
+    "  b.txt:2  [his M]",
+  ])
 }
 
 test "a table never merges headings" with scenarios {
