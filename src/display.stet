@@ -1,4 +1,6 @@
 // Makes other people's text fit to show on one line of a terminal.
+import ./code_points
+
 part proofs/display
 
 // The code points that can move a terminal's cursor, give it a command or reorder a line.

@@ -1,5 +1,6 @@
 // A text file, in the form in which it's searched and shown.
 import unicode
+import ./code_points
 import ./display
 import ./hyphens { Break }
 
@@ -195,7 +196,7 @@ pub spec fn visible_codes(text: [u8]) -> [Int] {
 fn has_visible(text: Str) -> Bool {
   claim result == (visible_codes(text).size > 0)
 
-  proof display.chars_are_codes(text)
+  proof code_points.chars_are_codes(text)
   text.chars.any(char => not is_invisible(Int(char)))
 }
 
@@ -203,7 +204,7 @@ fn without_invisible(text: Str) -> Text {
   claim utf8_chars(result) == visible_codes(text)
 
   // Most lines have none, and it's quicker to look than to copy a character at a time.
-  proof display.chars_are_codes(text)
+  proof code_points.chars_are_codes(text)
   if text.is_ascii() or not text.chars.any(char => is_invisible(Int(char))) { return text }
 
   var visible = ""

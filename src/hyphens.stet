@@ -1,9 +1,7 @@
 // Finds the two halves of a word that's broken at the end of a line. The lines are in a Document's
 // form, so an invisible character makes no difference.
 import unicode
-import ./search_key
-
-part proofs/hyphens
+import ./code_points { char_before }
 
 // The first half ends at `end` in one line, and the second begins at `start` in the next. Once
 // they're joined, the letters that meet may have to be composed.
@@ -81,8 +79,8 @@ fn half_end(line: Str) -> Size? {
         and at == size - last.utf8_size()
     }
   } by {
-    cuts(line, at, size)
-    cuts(line, size, at)
+    code_points.cuts(line, at, size)
+    code_points.cuts(line, size, at)
   }
 
   hyphen = try char_before(line, size)
@@ -101,8 +99,8 @@ fn half_start(line: Str) -> Size? {
   prove every at in 0..=line.size {
     if is_half_start(line, at) { at == start }
   } by {
-    cuts(line, at, start)
-    cuts(line, start, at)
+    code_points.cuts(line, at, start)
+    code_points.cuts(line, start, at)
   }
 
   if unicode.is_letter(try line[start..].chars.first()) { start } else { none }
@@ -115,7 +113,7 @@ fn indent_size(line: Str) -> Size {
 
   var size = 0
   while line[size..].chars.first() is some(char) and char.is_space() {
-    proof cuts(line, size, size + char.utf8_size())
+    proof code_points.cuts(line, size, size + char.utf8_size())
     size += char.utf8_size()
   }
 
@@ -130,19 +128,4 @@ fn trimmed_size(line: Str) -> Size {
   var size = line.size
   while char_before(line, size) is some(char) and char.is_space() { size -= char.utf8_size() }
   size
-}
-
-fn char_before(line: Str, at: Size) -> Char? {
-  require line.is_boundary(at)
-  claim result == line[..at].chars.remaining().last()
-  claim if result is some(char) {
-    line.is_boundary(at - char.utf8_size())
-      and line[at - char.utf8_size()..at].chars.remaining() == [char]
-      and line[at - char.utf8_size()..].chars.remaining() == [char] + line[at..].chars.remaining()
-  }
-
-  var earlier = line[..at]
-  last = earlier.next_back()
-  proof cuts(line, earlier.size, at)
-  last
 }

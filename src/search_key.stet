@@ -1,6 +1,6 @@
 // Text without the differences that a search ignores, and the way back to the original.
 import unicode
-import ./display
+import ./code_points { size_in_bytes }
 
 part proofs/search_key
 
@@ -92,8 +92,6 @@ spec fn can_cut(chars: [Char], count: Int, case: Case) -> Bool {
       and accented(letters_of(chars[..count], case), chars[count], case) is none
 }
 
-spec fn size_in_bytes(chars: [Char]) -> Int { chars.sum(char => char.utf8_size()) }
-
 // The bytes from `start` to `end` are whole characters, whose key is `wanted`.
 pub spec fn is_match(chars: [Char], start: Int, end: Int, wanted: [u8], case: Case) -> Bool {
   opaque
@@ -122,7 +120,7 @@ pub proof fn match_is_piece(text: Str, start: Int, end: Int, wanted: [u8], case:
         and piece.chars.remaining() == chars[first..last]
     }
   } by {
-    slice_by_chars(text, first, last)
+    code_points.slice_by_chars(text, first, last)
   }
 }
 
@@ -139,8 +137,8 @@ pub proof fn piece_is_match(text: Str, start: Size, end: Size, case: Case) {
 
   claim is_match(text.chars.remaining(), start, end, key_of(chars, case), case)
 
-  cut_by_bytes(text, end)
-  cut_by_bytes(text[..end], start)
+  code_points.cut_by_bytes(text, end)
+  code_points.cut_by_bytes(text[..end], start)
   all = text.chars.remaining()
   first = text[..start].chars.remaining().size
   last = first + chars.size

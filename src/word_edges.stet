@@ -1,6 +1,6 @@
 // Tells the places that are inside a word from those where a word can begin or end.
 import unicode
-import ./display
+import ./code_points { char_before }
 
 // Letters, marks and numbers, and the two joiners. A superscript digit is a footnote's number.
 fn is_word_char(char: Char) -> Bool {
@@ -28,22 +28,9 @@ pub fn is_edge(text: Str, at: Size) -> Bool {
   require text.is_boundary(at)
   claim result == not is_inside_word(text, at)
 
-  before = last_char(text[..at]) else return true
+  before = char_before(text, at) else return true
   after = text[at..].chars.first() else return true
   not (is_word_char(before) and is_word_char(after))
-}
-
-fn last_char(text: Str) -> Char? {
-  claim result == text.chars.remaining().last()
-
-  var earlier = text
-  last = earlier.next_back()
-  proof {
-    utf8_chars_cut(text, earlier.size)
-    display.chars_are_codes(text)
-  }
-
-  last
 }
 
 // Returns the punctuation that a word begins with, the rest, and the punctuation that it ends with.

@@ -21,14 +21,9 @@ pub proof fn part_is_safe(text: [u8], start: Int, end: Int) {
   utf8_chars_cut(text[..end], start)
 }
 
-pub proof fn chars_are_codes(text: Str) {
-  claim text.chars.remaining().size == utf8_chars(text).size
-  claim every at, char in text.chars.remaining() { Int(char) == utf8_chars(text)[at] }
-}
-
 pub proof fn chars_are_safe(text: Str) {
   require is_safe(text)
   claim every char in text.chars.remaining() { is_safe("{char}") }
 
-  chars_are_codes(text)
+  code_points.chars_are_codes(text)
 }
