@@ -26,3 +26,8 @@ pub fn refused(messages: [Str]) -> CommandResult {
 pub fn all_code_points() -> List<Char> {
   List.filled_by(0x110000, code => code).filter_map(code => Char.of(u32(code)))
 }
+
+// The invisible characters that README.md lists.
+pub const invisible =
+  "\u{ad}\u{61c}\u{200b}\u{200e}\u{200f}\u{202a}\u{202b}\u{202c}\u{202d}\u{202e}"
+    + "\u{2060}\u{2066}\u{2067}\u{2068}\u{2069}\u{feff}"

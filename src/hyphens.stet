@@ -1,5 +1,5 @@
-// Finds the two halves of a word that's broken at the end of a line. The lines are in a Document's
-// form, so an invisible character makes no difference.
+// Finds the two halves of a word that's broken at the end of a line. The lines have been
+// through `raw_text.prepare`, so an invisible character makes no difference.
 import unicode
 import ./code_points { char_before }
 

@@ -1,19 +1,6 @@
 // Tests that the whole program reads its input as though the invisible characters weren't there.
 import server/scenarios { CommandResult, run_command, write_file }
-import ./document
-import ./helpers { all_code_points, printed, run_with, with_files }
-
-const invisible = "\u{ad}\u{61c}\u{200b}\u{200e}\u{200f}\u{202a}\u{202b}\u{202c}\u{202d}\u{202e}"
-  + "\u{2060}\u{2066}\u{2067}\u{2068}\u{2069}\u{feff}"
-
-test "those characters are left out, and no others" {
-  var left_out = ""
-  for char in all_code_points() {
-    if document.prepare("{char}").is_empty() { left_out.push_char(char) }
-  }
-
-  expect left_out == invisible
-}
+import ./helpers { invisible, printed, run_with, with_files }
 
 test "a soft hyphen doesn't hide a phrase, and takes no width" with scenarios {
   files: List<(Str, [u8])> = [

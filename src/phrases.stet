@@ -1,30 +1,30 @@
 // Finds every occurrence of a set of phrases in one pass over a text.
 import unicode
 import extra/multi_search
-import ./document
 import ./mixes { Clue, Form, Needle, Word }
+import ./raw_text
 import ./search_key { Case, SearchKey }
 import ./word_edges
 
 part proofs/phrases
 
-// A phrase in a Document's form, with single spaces between its words.
+// A phrase that's been through `raw_text.prepare`, with single spaces between its words.
 pub type Phrase = Text where it.size > 0
 
 // Returns none if what the user typed is blank.
-pub fn parse(typed: Str) -> Phrase? { Phrase.of(unicode.words(document.prepare(typed)).join(" ")) }
+pub fn parse(typed: Str) -> Phrase? { Phrase.of(unicode.words(raw_text.prepare(typed)).join(" ")) }
 
 // Two phrases that differ only in their invisible characters are the same, or are both blank.
 pub proof fn invisible_is_ignored(one: Str, other: Str) {
-  require document.visible_codes(one) == document.visible_codes(other)
+  require raw_text.visible_codes(one) == raw_text.visible_codes(other)
   claim parse(one) == parse(other)
 
-  document.invisible_is_ignored(one, other)
+  raw_text.invisible_is_ignored(one, other)
 }
 
 // Reads a phrase from each line that isn't blank.
 pub fn parse_list(contents: Str) -> List<Phrase> {
-  document.split_lines(contents).filter_map(line => parse(line))
+  raw_text.split_lines(contents).filter_map(line => parse(line))
 }
 
 // A line of a table: a word, and other ways to spell it.

@@ -49,7 +49,7 @@ fn letters_with_case() -> List<Char> {
 }
 
 fn expect_same_but_for_case(typed: Str, written: Str) {
-  text = document.prepare(written)
+  text = raw_text.prepare(written)
   expect found_in(text, [typed], :ignored) == ["0@0:{text}"]
 }
 

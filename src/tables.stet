@@ -1,6 +1,6 @@
 // Reads a table of spellings, whose lines look like "the: ye, þe".
-import ./document
 import ./phrases { Entry }
+import ./raw_text
 
 pub table Fault  | message: LogLine {
   no_colon       | "there's no colon after the word"
@@ -21,7 +21,7 @@ pub data BadTable { lines: List<BadLine> }
 // Reads an entry from each line that isn't blank, or else fails with all of the bad lines.
 pub fn parse(contents: Str) -> List<Entry> {
   var entries = List<Entry>(), bad_lines = List<BadLine>()
-  for index, line in document.split_lines(contents) {
+  for index, line in raw_text.split_lines(contents) {
     if phrases.parse(line) is none { continue }
     entries.push(parse_line(line)) catch fault {
       bad_lines.push(BadLine { number: index + 1, fault })
