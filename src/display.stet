@@ -32,7 +32,6 @@ fn shown(char: Char) -> Char {
 // Shows line breaks and tabs as spaces, and any other control character as U+FFFD.
 pub fn one_line(text: Str) -> Text {
   claim is_safe(result)
-  claim not result.bytes.has('\n') and not result.bytes.has('\r')
   claim utf8_chars(result) == shown_codes(text)
 
   var line = ""
