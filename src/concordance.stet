@@ -3,7 +3,8 @@ import unicode
 import ./display
 import ./document { Document }
 import ./excerpts { Excerpt, Width }
-import ./phrases { Finder, Found, Span }
+import ./phrases { Finder, Found }
+import ./span { Span }
 import ./tally { Count }
 
 part proofs/concordance

@@ -2,7 +2,7 @@
 // (a grapheme), so a letter is never parted from its accents, let alone cut in the middle.
 import unicode
 import ./display
-import ./phrases { Span }
+import ./span { Span }
 
 // A number of columns on the screen.
 pub type Width = Int where it >= 0, "can't be negative"

@@ -4,6 +4,7 @@ import extra/multi_search
 import ./mixes { Clue, Form, Needle, Word }
 import ./raw_text
 import ./search_key { Case, SearchKey }
+import ./span { Span, are_in_order, has_around }
 import ./word_edges
 
 part proofs/phrases
@@ -29,14 +30,6 @@ pub fn parse_list(contents: Str) -> List<Phrase> {
 
 // A line of a table: a word, and other ways to spell it.
 pub data Entry { word: Phrase, spellings: List<Phrase> }
-
-// A range of bytes in a text.
-pub data Span { start: Size, end: Size } where start <= end
-
-// The two may be the same.
-pub spec fn Span.is_within(self, outer: Span) -> Bool {
-  outer.start <= @start and @end <= outer.end
-}
 
 // An occurrence of the phrase that has this index in `Finder.phrases`.
 pub data Found { index: Size, span: Span }
@@ -298,9 +291,6 @@ spec fn Finder.accepts(self, index: Int, piece: [u8], text: Str, start: Int, end
     and (begins_at_edge and ends_at_edge or not @needs_whole_words)
 }
 
-// It both begins and ends before `later` does, so neither lies within the other.
-pub spec fn Span.is_before(self, later: Span) -> Bool { @start < later.start and @end < later.end }
-
 // The occurrences of any one phrase come in order of position, and none lies within another.
 pub spec fn is_in_order(all: [Found]) -> Bool {
   every j in 0..all.size {
@@ -430,12 +420,6 @@ spec fn Finder.is_as_typed(self, index: Int, text: Str, span: Span) -> Bool {
     and not (@needs_whole_words
       and (word_edges.is_inside_word(text, span.start)
         or word_edges.is_inside_word(text, span.end)))
-}
-
-spec fn are_in_order(spans: [Span]) -> Bool {
-  every j in 0..spans.size {
-    every i in 0..j { spans[i].is_before(spans[j]) }
-  }
 }
 
 // Returns the occurrences of one phrase, except those that lie within another.

@@ -14,10 +14,6 @@ spec fn is_near(start: Int, needle_ends: [Size], clue: Clue) -> Bool {
   any end in needle_ends { end - clue.farthest <= start <= end - clue.nearest }
 }
 
-spec fn has_around(spans: [Span], start: Int, end: Int) -> Bool {
-  any outer in spans { outer.start <= start and end <= outer.end }
-}
-
 spec fn Finder.covers_all(self, hits: [Span], index: Int, text: Str, key: SearchKey) -> Bool {
   every start in 0..=key.text.size {
     every end in 0..=key.text.size {
