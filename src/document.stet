@@ -1,4 +1,4 @@
-// A text file, in the form in which it's searched and shown.
+// A text file, as it's searched and shown.
 import ./display
 import ./hyphens { Break }
 import ./raw_text { prepare, split_lines }

@@ -1,25 +1,28 @@
 // Matches a phrase whose words may each be spelled in several ways. The mixes are far too many to
-// list, so it goes a word at a time. All the text here is in the form of a SearchKey.
+// list, so it goes a word at a time. All the text here is that of SearchKeys.
+import ./search_key { KeyText }
+
 part proofs/mixes
 
-pub type Form = Text where it.size > 0
-
 // One of a phrase's words, and the spellings that the tables give it, however often.
-pub data Word { typed: Form, spellings: Set<Form> }
+pub data Word { typed: KeyText, spellings: Set<KeyText> }
 
-spec fn is_form(word: Word, piece: [u8], may_respell: Bool) -> Bool {
+spec fn is_written_as(word: Word, piece: [u8], may_respell: Bool) -> Bool {
   piece == word.typed or may_respell and any spelling in word.spellings { piece == spelling }
 }
 
-// `piece` has a form of each word, with a space between them. The flags say whether it begins and
-// ends at the edge of a word, as a spelling has to. Next to a space there's always an edge.
+// `piece` has each word, as typed or respelled, with a space between them. The flags say whether it
+// begins and ends at the edge of a word, as a spelling has to. Next to a space there's always one.
 pub spec fn is_mix(words: [Word], piece: [u8], begins_at_edge: Bool, ends_at_edge: Bool) -> Bool {
   last = words.last() else return false
-  if words.size == 1 { return is_form(last, piece, begins_at_edge and ends_at_edge) }
+  if words.size == 1 {
+    return is_written_as(last, piece, begins_at_edge and ends_at_edge)
+  }
+
   any space in 0..piece.size {
     piece[space] == ' '
       and is_mix(words[..words.size - 1], piece[..space], begins_at_edge, true)
-      and is_form(last, piece[space + 1..], ends_at_edge)
+      and is_written_as(last, piece[space + 1..], ends_at_edge)
   }
 }
 
@@ -48,10 +51,12 @@ pub fn sizes(words: [Word], text: [u8], begins_at_edge: Bool, ends_at_edge: Bool
       invariant every size in 0..=text.size {
         next.has(size)
           == if index == 0 {
-            is_form(word, text[..size], begins_at_edge and may_end)
+            is_written_as(word, text[..size], begins_at_edge and may_end)
           } else {
             any space in ends[..at] {
-              space < size and text[space] == ' ' and is_form(word, text[space + 1..size], may_end)
+              space < size
+                and text[space] == ' '
+                and is_written_as(word, text[space + 1..size], may_end)
             }
           }
       }
@@ -76,13 +81,13 @@ pub fn sizes(words: [Word], text: [u8], begins_at_edge: Bool, ends_at_edge: Bool
   ends
 }
 
-// Adds the end of each form of `word` that's at `start`.
+// Adds each place where `word` can end, if it's written at `start`.
 fn add_ends(edit ends: List<Size>, word: Word, text: [u8], start: Size, may_respell: Bool) {
   require start <= text.size
   claim every end: Size {
     ends.has(end)
       == ((old ends).has(end)
-        or start <= end <= text.size and is_form(word, text[start..end], may_respell))
+        or start <= end <= text.size and is_written_as(word, text[start..end], may_respell))
   }
 
   rest = text[start..]
@@ -102,9 +107,9 @@ fn add_ends(edit ends: List<Size>, word: Word, text: [u8], start: Size, may_resp
   }
 }
 
-// A form of a word, with the spaces that a mix has beside it. Where a spelling has no space, it
+// A word or a spelling, with the spaces that a mix has beside it. Where a spelling has no space, it
 // needs the edge of a word, so a short one isn't found in every word that has its letters.
-pub data Needle { text: Form, needs_edge_before: Bool = false, needs_edge_after: Bool = false }
+pub data Needle { text: KeyText, needs_edge_before: Bool = false, needs_edge_after: Bool = false }
 
 // What to search for, to learn where a mix may begin. Each mix has one of the needles, ending from
 // `nearest` to `farthest` bytes after its own start.

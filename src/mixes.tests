@@ -1,7 +1,7 @@
-// Reads words such as "the/ye", where the first form is the one that was typed.
+// Reads words such as "the/ye", where the first is as typed and the rest are its spellings.
 fn words_of(given: [Str]) -> List<Word> {
-  given.map(forms => {
-    all = forms.split('/').map(form => Form.of(form) else panic("a blank form"))
+  given.map(word => {
+    all = word.split('/').map(key => KeyText.of(key) else panic("a blank spelling"))
     Word { typed: all[0], spellings: Set.of(all[1..]) }
   })
 }
@@ -39,7 +39,7 @@ test "one respelled word needs both edges, unless it's also as typed" {
   expect mixes_in("goode", ["good/goode/good"], begins_at_edge, ends_at_edge) == ["good"]
 }
 
-test "each word's clue has its forms, with a space or else a spelling's edge on each side" {
+test "a clue has a word and its spellings, with a space or else a spelling's edge on each side" {
   expect clues(words_of(["the/ye", "common/comon/commone", "good/goodliness"])) == [
     Clue {
       needles: [Needle { text: "the " }, Needle { text: "ye ", needs_edge_before: true }],

@@ -375,7 +375,7 @@ type Phrases = List<Words> where 1 <= it.size <= 4
 type TableLines = List<(WordNumber, Spellings)> where it.size <= 6
 type Gap = Int where 0 <= it < 6
 
-// A mix of one phrase, to put in the file. It picks a form for each word, and what comes after it.
+// A mix of one phrase, to put in the file. It picks how to spell each word, and what follows it.
 data Mix { phrase: u8, picks: [(u8, Gap); 3] }
 
 test "the output with tables of spellings matches the model" (
@@ -413,9 +413,9 @@ test "the output with tables of spellings matches the model" (
   for mix in mixes {
     for at, number in typed[Int(mix.phrase) % typed.size] {
       (pick, gap) = mix.picks[at]
-      forms = [words[number]] + request.spellings_of(words[number])
+      choices = [words[number]] + request.spellings_of(words[number])
         .map(other => { other.before + other.spelling + other.after })
-      contents.append(forms[Int(pick) % forms.size] + gaps[gap])
+      contents.append(choices[Int(pick) % choices.size] + gaps[gap])
     }
   }
 

@@ -1,9 +1,9 @@
 // Finds every occurrence of a set of phrases in one pass over a text.
 import unicode
 import extra/multi_search
-import ./mixes { Clue, Form, Needle, Word }
+import ./mixes { Clue, Needle, Word }
 import ./raw_text
-import ./search_key { Case, SearchKey }
+import ./search_key { Case, KeyText, SearchKey }
 import ./span { Span, are_in_order, has_around }
 import ./word_edges
 
@@ -80,9 +80,9 @@ spec fn spellings_of(word: Str, entries: [Entry], case: Case) -> [[u8]] {
   whole + listed_for(bare, entries, case).map(spelling => before.bytes + spelling + after.bytes)
 }
 
-spec fn has_just(forms: Set<Form>, listed: [[u8]]) -> Bool {
-  every form in forms { listed.has(form) } and every spelling in listed {
-    any form in forms { form == spelling }
+spec fn has_just(keys: Set<KeyText>, listed: [[u8]]) -> Bool {
+  every key in keys { listed.has(key) } and every spelling in listed {
+    any key in keys { key == spelling }
   }
 }
 
@@ -135,7 +135,7 @@ pub fn Finder.new(
       seen.has(key) == phrases.any(kept => phrase_key(kept, case) == key)
     }
 
-    key = form_of(phrase, case)
+    key = key_text(phrase, case)
     if seen.add(key) {
       words = spellings.words_of(key)
       patterns.push(Pattern { clues: mixes.clues(words), words })
@@ -196,7 +196,7 @@ fn owners_of(patterns: [Pattern]) -> Map<Needle, List<Size>> {
   owners
 }
 
-fn form_of(phrase: Phrase, case: Case) -> Form {
+fn key_text(phrase: Phrase, case: Case) -> KeyText {
   claim result == phrase_key(phrase, case)
 
   SearchKey(phrase, case).text
@@ -204,13 +204,13 @@ fn form_of(phrase: Phrase, case: Case) -> Form {
 
 // What the tables list for each word.
 type Spellings {
-  by_word: Map<Text, Set<Form>>,
+  by_word: Map<Text, Set<KeyText>>,
   entries: ProofOnly<List<Entry>>,
   case: ProofOnly<Case>,
 }
   claim lists_just(@by_word, @entries, @case)
 
-spec fn lists_just(by_word: Map<Text, Set<Form>>, entries: [Entry], case: Case) -> Bool {
+spec fn lists_just(by_word: Map<Text, Set<KeyText>>, entries: [Entry], case: Case) -> Bool {
   every word: Text {
     has_just(by_word.get(word) else Set(), listed_for(word, entries, case))
   }
@@ -219,30 +219,30 @@ spec fn lists_just(by_word: Map<Text, Set<Form>>, entries: [Entry], case: Case) 
 fn Spellings.new(entries: [Entry], case: Case) -> Spellings {
   claim result.entries == entries and result.case == case
 
-  var by_word = Map<Text, Set<Form>>()
+  var by_word = Map<Text, Set<KeyText>>()
   for at, entry in entries {
     invariant lists_just(by_word, entries[..at], case)
 
-    word = form_of(entry.word, case)
-    forms = forms_of(entry.spellings, case)
+    word = key_text(entry.word, case)
+    keys = key_texts(entry.spellings, case)
     prove every other: Text {
       listed_for(other, entries[..at + 1], case)
-        == listed_for(other, entries[..at], case) + if other == word { forms } else { [] }
+        == listed_for(other, entries[..at], case) + if other == word { keys } else { [] }
     }
 
-    by_word.get_or_insert(word, Set()).extend(forms)
+    by_word.get_or_insert(word, Set()).extend(keys)
   }
 
   Spellings { by_word, entries: proof_only(entries), case: proof_only(case) }
 }
 
-fn forms_of(spellings: [Phrase], case: Case) -> List<Form> {
+fn key_texts(spellings: [Phrase], case: Case) -> List<KeyText> {
   claim result == spellings.map(spelling => phrase_key(spelling, case))
 
-  spellings.map(spelling => form_of(spelling, case))
+  spellings.map(spelling => key_text(spelling, case))
 }
 
-fn Spellings.word_of(self, typed: Form) -> Word {
+fn Spellings.word_of(self, typed: KeyText) -> Word {
   claim result.typed == typed and has_just(result.spellings, spellings_of(typed, @entries, @case))
 
   var spellings = @by_word.get(typed) else Set()
@@ -254,7 +254,7 @@ fn Spellings.word_of(self, typed: Form) -> Word {
   Word { typed, spellings }
 }
 
-fn Spellings.words_of(self, key: Form) -> List<Word> {
+fn Spellings.words_of(self, key: KeyText) -> List<Word> {
   claim are_words_of(result, key, @entries, @case)
 
   words = key.split(' ').map(typed => @word_of(typed))

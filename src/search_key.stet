@@ -6,6 +6,9 @@ part proofs/search_key
 
 pub type Case = matters | ignored
 
+// The text of a key that's searched for: a phrase, a word or a spelling.
+pub type KeyText = Text where it.size > 0
+
 // Turkish pairs İ with i and I with ı, which Unicode's folding leaves out. A file doesn't say what
 // language it's in, so all four are alike.
 fn fold(char: Char) -> Char {

@@ -7,7 +7,7 @@ spec fn splits_at(words: [Word], piece: [u8], space: Int, begins: Bool, ends: Bo
     and 0 <= space < piece.size
     and piece[space] == ' '
     and is_mix(words[..words.size - 1], piece[..space], begins, true)
-    and is_form(words[words.size - 1], piece[space + 1..], ends)
+    and is_written_as(words[words.size - 1], piece[space + 1..], ends)
 }
 
 // Any mix is some text, and would still be one with an edge at each end.
@@ -78,11 +78,11 @@ proof fn first_words_mix(words: [Word], count: Int, piece: [u8], begins: Bool, e
 // The number of spaces that a mix has after its first `count` words or between them.
 spec fn spaces_in(words: [Word], count: Int) -> Int { min(count, max(words.size - 1, 0)) }
 
-spec fn is_needle_for(needle: Needle, form: [u8], is_first: Bool, is_last: Bool) -> Bool {
-  needle.text == (if is_first { "" } else { " " }) + form + (if is_last { "" } else { " " })
+spec fn is_needle_for(needle: Needle, written: [u8], is_first: Bool, is_last: Bool) -> Bool {
+  needle.text == (if is_first { "" } else { " " }) + written + (if is_last { "" } else { " " })
 }
 
-// Each form has a needle, and only a spelling's needs an edge, at an end of the phrase.
+// The word and each spelling have a needle. Only a spelling's needs an edge, at the phrase's ends.
 spec fn has_needles_for(needles: [Needle], word: Word, is_first: Bool, is_last: Bool) -> Bool {
   any needle in needles {
     is_needle_for(needle, word.typed, is_first, is_last)
@@ -152,19 +152,19 @@ proof fn clue_is_at_stop(
   mix_is_text(words[..at + 1], piece[..size], begins, ends or not is_last)
   size_is_bounded(words[..at + 1], piece[..size])
   if at == 0 {
-    form_has_needle(clue, words[at], piece, 0, size, true, is_last, begins, ends)
+    written_word_has_needle(clue, words[at], piece, 0, size, true, is_last, begins, ends)
   } else {
     prove every space in 0..size {
       if splits_at(words[..at + 1], piece[..size], space, begins, ends or not is_last) {
         clue.is_in(piece, begins, ends)
       }
     } by {
-      form_has_needle(clue, words[at], piece, space + 1, size, false, is_last, begins, ends)
+      written_word_has_needle(clue, words[at], piece, space + 1, size, false, is_last, begins, ends)
     }
   }
 }
 
-proof fn form_has_needle(
+proof fn written_word_has_needle(
   clue: Clue,
   word: Word,
   piece: [u8],
@@ -176,7 +176,7 @@ proof fn form_has_needle(
   ends: Bool,
 ) {
   require 0 <= start <= end <= piece.size, has_needles_for(clue.needles, word, is_first, is_last)
-  require is_form(word, piece[start..end], (begins or not is_first) and (ends or not is_last))
+  require is_written_as(word, piece[start..end], (begins or not is_first) and (ends or not is_last))
   require if is_first { start == 0 } else { piece.get(start - 1) == ' ' }
   require if is_last { end == piece.size } else { piece.get(end) == ' ' }
 
