@@ -6,9 +6,9 @@ import ./document { Document }
 import ./excerpts { Width }
 import ./input
 import ./output
-import ./phrases { Entry, Finder, Phrase }
+import ./phrases { Finder, Phrase }
 import ./search_key { Case }
-import ./tables { BadTable }
+import ./tables { BadTable, Entry }
 
 // Lists every occurrence of each phrase in UTF-8 text files, in the middle of its context.
 data Options {

@@ -5,6 +5,7 @@ import ./mixes { Clue, Needle, Word }
 import ./raw_text
 import ./search_key { Case, KeyText, SearchKey }
 import ./span { Span, are_in_order, has_around }
+import ./tables { Entry, Spellings }
 import ./word_edges
 
 part proofs/phrases
@@ -27,9 +28,6 @@ pub proof fn invisible_is_ignored(one: Str, other: Str) {
 pub fn parse_list(contents: Str) -> List<Phrase> {
   raw_text.split_lines(contents).filter_map(line => parse(line))
 }
-
-// A line of a table: a word, and other ways to spell it.
-pub data Entry { word: Phrase, spellings: List<Phrase> }
 
 // An occurrence of the phrase that has this index in `Finder.phrases`.
 pub data Found { index: Size, span: Span }
@@ -61,44 +59,19 @@ type Ends = Map<Needle, List<Size>>
 
 pub type TooManyPhrases {}
 
-spec fn phrase_key(phrase: Str, case: Case) -> [u8] {
+pub spec fn phrase_key(phrase: Str, case: Case) -> [u8] {
   search_key.key_of(phrase.chars.remaining(), case)
-}
-
-// The spellings on every line for this word. No other line counts, so they never chain.
-spec fn listed_for(word: [u8], entries: [Entry], case: Case) -> [[u8]] {
-  entries
-    .filter(entry => phrase_key(entry.word, case) == word)
-    .flat_map(entry => entry.spellings.map(spelling => phrase_key(spelling, case)))
-}
-
-// A word is also looked up without the punctuation at its ends, which is then put back.
-spec fn spellings_of(word: Str, entries: [Entry], case: Case) -> [[u8]] {
-  (before, bare, after) = word_edges.split_punctuation(word)
-  whole = listed_for(word, entries, case)
-  if bare.size == word.size { return whole }
-  whole + listed_for(bare, entries, case).map(spelling => before.bytes + spelling + after.bytes)
-}
-
-spec fn has_just(keys: Set<KeyText>, listed: [[u8]]) -> Bool {
-  every key in keys { listed.has(key) } and every spelling in listed {
-    any key in keys { key == spelling }
-  }
 }
 
 // A phrase's words are what stands between its spaces. If none has a spelling, it's kept whole.
 spec fn are_words_of(words: [Word], key: [u8], entries: [Entry], case: Case) -> Bool {
   opaque
-  if words.any(word => word.spellings.size > 0) { return are_parts_of(words, key, entries, case) }
-  words.size == 1 and words[0].typed == key and any parts: List<Word> {
-    are_parts_of(parts, key, entries, case) and parts.all(part => part.spellings.size == 0)
+  if words.any(word => word.spellings.size > 0) {
+    return tables.are_words_of(words, key, entries, case)
   }
-}
 
-spec fn are_parts_of(words: [Word], key: [u8], entries: [Entry], case: Case) -> Bool {
-  parts = key.parts(' ')
-  words.size == parts.size and every at, word in words {
-    word.typed == parts[at] and has_just(word.spellings, spellings_of(word.typed, entries, case))
+  words.size == 1 and words[0].typed == key and any parts: List<Word> {
+    tables.are_words_of(parts, key, entries, case) and parts.all(part => part.spellings.size == 0)
   }
 }
 
@@ -137,7 +110,7 @@ pub fn Finder.new(
 
     key = key_text(phrase, case)
     if seen.add(key) {
-      words = spellings.words_of(key)
+      words = words_of(key, spellings)
       patterns.push(Pattern { clues: mixes.clues(words), words })
       phrases.push(phrase)
     }
@@ -158,6 +131,19 @@ pub fn Finder.new(
     patterns,
     needles,
     searcher,
+  }
+}
+
+fn words_of(key: KeyText, spellings: Spellings) -> List<Word> {
+  claim are_words_of(result, key, spellings.entries, spellings.case)
+
+  words = spellings.words_of(key)
+
+  // A whole phrase is rarer than any of its words, and quicker to compare.
+  if words.all(word => word.spellings.is_empty()) {
+    [Word { typed: key, spellings: Set() }]
+  } else {
+    words
   }
 }
 
@@ -196,75 +182,10 @@ fn owners_of(patterns: [Pattern]) -> Map<Needle, List<Size>> {
   owners
 }
 
-fn key_text(phrase: Phrase, case: Case) -> KeyText {
+pub fn key_text(phrase: Phrase, case: Case) -> KeyText {
   claim result == phrase_key(phrase, case)
 
   SearchKey(phrase, case).text
-}
-
-// What the tables list for each word.
-type Spellings {
-  by_word: Map<Text, Set<KeyText>>,
-  entries: ProofOnly<List<Entry>>,
-  case: ProofOnly<Case>,
-}
-  claim lists_just(@by_word, @entries, @case)
-
-spec fn lists_just(by_word: Map<Text, Set<KeyText>>, entries: [Entry], case: Case) -> Bool {
-  every word: Text {
-    has_just(by_word.get(word) else Set(), listed_for(word, entries, case))
-  }
-}
-
-fn Spellings.new(entries: [Entry], case: Case) -> Spellings {
-  claim result.entries == entries and result.case == case
-
-  var by_word = Map<Text, Set<KeyText>>()
-  for at, entry in entries {
-    invariant lists_just(by_word, entries[..at], case)
-
-    word = key_text(entry.word, case)
-    keys = key_texts(entry.spellings, case)
-    prove every other: Text {
-      listed_for(other, entries[..at + 1], case)
-        == listed_for(other, entries[..at], case) + if other == word { keys } else { [] }
-    }
-
-    by_word.get_or_insert(word, Set()).extend(keys)
-  }
-
-  Spellings { by_word, entries: proof_only(entries), case: proof_only(case) }
-}
-
-fn key_texts(spellings: [Phrase], case: Case) -> List<KeyText> {
-  claim result == spellings.map(spelling => phrase_key(spelling, case))
-
-  spellings.map(spelling => key_text(spelling, case))
-}
-
-fn Spellings.word_of(self, typed: KeyText) -> Word {
-  claim result.typed == typed and has_just(result.spellings, spellings_of(typed, @entries, @case))
-
-  var spellings = @by_word.get(typed) else Set()
-  (before, bare, after) = word_edges.split_punctuation(typed)
-  if bare.size != typed.size and @by_word.get(bare) is some(listed) {
-    spellings.extend(listed.map(spelling => "{before}{spelling}{after}"))
-  }
-
-  Word { typed, spellings }
-}
-
-fn Spellings.words_of(self, key: KeyText) -> List<Word> {
-  claim are_words_of(result, key, @entries, @case)
-
-  words = key.split(' ').map(typed => @word_of(typed))
-
-  // A whole phrase is rarer than any of its words, and quicker to compare.
-  if words.all(word => word.spellings.is_empty()) {
-    [Word { typed: key, spellings: Set() }]
-  } else {
-    words
-  }
 }
 
 // The span has the phrase with this index in some mix of spellings, apart from the differences that

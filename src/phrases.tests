@@ -1,5 +1,4 @@
 import ./helpers { all_code_points }
-import ./tables
 
 fn finder_of(typed: [Str], case: Case) -> Finder {
   Finder(typed.map(each_typed => parse(each_typed) else panic("a blank phrase")), case)
@@ -109,15 +108,6 @@ test "a word is looked up with and without punctuation, and with its case unless
   expect respelled_in("syr, syr", "sir,", "sir,: syr") == ["0:syr", "5:syr"]
   expect respelled_in("Ye ye", "The", "the: ye").is_empty()
   expect respelled_in("Ye ye", "Sır", "SIR: YE", :ignored) == ["0:Ye", "3:ye"]
-}
-
-test "all of Unicode's P is taken off a word's ends, and nothing else" {
-  listed = Spellings(tables.parse("x: y"), :matters)
-  for char in all_code_points() {
-    spellings = listed.word_of("{char}x{char}{char}").spellings.keys()
-    is_punctuation = unicode.category(char).label.starts_with("P")
-    expect spellings == if is_punctuation { ["{char}y{char}{char}"] } else { [] }
-  }
 }
 
 test "a spelling isn't found inside a word, but a word as typed still is" {

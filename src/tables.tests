@@ -1,3 +1,6 @@
+import unicode
+import ./helpers { all_code_points }
+
 // Returns each entry as "WORD=SPELLING|SPELLING".
 fn entries_in(contents: Str) -> List<Text> {
   parse(contents).map(entry => "{entry.word}={entry.spellings.join("|")}")
@@ -37,4 +40,20 @@ test "each bad line is reported with its number, counting blank lines" {
   }
 
   panic("the table wasn't refused")
+}
+
+test "each word of a phrase gets the spellings on all of its lines" {
+  listed = Spellings(parse("the: ye\nye: yee\nTHE: þe, ye\nlord: lorde"), :ignored)
+  words = listed.words_of("the good lord,")
+  expect words.map(word => "{word.typed}={word.spellings.keys().join("|")}")
+    == ["the=ye|þe", "good=", "lord,=lorde,"]
+}
+
+test "all of Unicode's P is taken off a word's ends, and nothing else" {
+  listed = Spellings(parse("x: y"), :matters)
+  for char in all_code_points() {
+    spellings = listed.word_of("{char}x{char}{char}").spellings.keys()
+    is_punctuation = unicode.category(char).label.starts_with("P")
+    expect spellings == if is_punctuation { ["{char}y{char}{char}"] } else { [] }
+  }
 }

@@ -234,21 +234,14 @@ proof fn typed_occurs(finder: Finder, index: Int, text: Str, span: Span) {
   }
 }
 
-proof fn no_table_no_spellings(word: Word, entries: [Entry], case: Case) {
-  require entries.size == 0, has_just(word.spellings, spellings_of(word.typed, entries, case))
-  claim word.spellings.size == 0
-}
-
 proof fn plain_occurs_as_typed(plain: Finder, index: Int, text: Str, span: Span) {
   require plain.entries.size == 0 and plain.occurs(index, text, span)
   claim plain.is_as_typed(index, text, span)
 
   key = phrase_key(plain.phrases[index], plain.case)
   words = plain.patterns[index].words
-  prove every word in words {
-    if are_parts_of(words, key, plain.entries, plain.case) { word.spellings.size == 0 }
-  } by {
-    no_table_no_spellings(word, plain.entries, plain.case)
+  if tables.are_words_of(words, key, plain.entries, plain.case) {
+    tables.no_table_no_spellings(words, key, plain.entries, plain.case)
   }
 
   prove words.size == 1 and words[0].typed == key and words[0].spellings.size == 0
