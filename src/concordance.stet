@@ -3,7 +3,7 @@ import unicode
 import ./display
 import ./document { Document }
 import ./excerpts { Excerpt, Width }
-import ./phrases { Finder, Found }
+import ./finder { Finder, Found }
 import ./span { Span }
 import ./tally { Count }
 

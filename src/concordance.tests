@@ -1,9 +1,8 @@
 import server/scenarios
-import ./helpers { printed, run_with }
+import ./helpers { finder_of, printed, run_with }
 
 fn lines_of(typed: [Str], files: [(Str, Str)], width: Width) -> List<Text> {
-  given = typed.map(each_typed => phrases.parse(each_typed) else panic("a blank phrase"))
-  var concordance = Concordance(Finder(given, :matters)), lines = List<Text>()
+  var concordance = Concordance(finder_of(typed, :matters)), lines = List<Text>()
   for (name, contents) in files { concordance.add(Document(name, contents)) }
   concordance.each_line(Layout { width }, line => lines.push(line))
   lines

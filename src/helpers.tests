@@ -1,6 +1,9 @@
 // Helpers that the tests share. There are no tests here.
 import server/scenarios { CommandResult, run_command }
+import ./finder { Finder }
 import ./main
+import ./phrases
+import ./search_key { Case }
 
 // Runs the real main once, on a simulated machine that has these files.
 pub fn run_with(files: [(Str, [u8])], arguments: Str) -> CommandResult {
@@ -20,6 +23,18 @@ pub fn printed(lines: [Str]) -> CommandResult { CommandResult { stdout: lines.jo
 // The result of a run that fails with these messages, and prints no concordance.
 pub fn refused(messages: [Str]) -> CommandResult {
   CommandResult { exit_code: 1, stderr: messages.map(text => "concordance: {text}\n").join("") }
+}
+
+pub fn finder_of(typed: [Str], case: Case) -> Finder {
+  Finder(typed.map(each_typed => phrases.parse(each_typed) else panic("a blank phrase")), case)
+}
+
+// Returns each occurrence as "INDEX@START:TEXT".
+pub fn found_in(text: Str, typed: [Str], case: Case = :matters) -> List<Text> {
+  all = finder_of(typed, case).occurrences(text)
+  all
+    .map(found => "{found.index}@{found.span.start}:{text[found.span.start..found.span.end]}")
+    .sorted()
 }
 
 // Returns them in order, without the surrogates, which no text can have.

@@ -4,9 +4,10 @@ import system
 import ./concordance { Concordance, Layout }
 import ./document { Document }
 import ./excerpts { Width }
+import ./finder { Finder }
 import ./input
 import ./output
-import ./phrases { Finder, Phrase }
+import ./phrases { Phrase }
 import ./search_key { Case }
 import ./tables { BadTable, Entry }
 

@@ -1,14 +1,7 @@
-// Finds every occurrence of a set of phrases in one pass over a text.
+// Reads phrases, as the user types them and as a list has them.
 import unicode
-import extra/multi_search
-import ./mixes { Clue, Needle, Word }
 import ./raw_text
 import ./search_key { Case, KeyText, SearchKey }
-import ./span { Span, are_in_order, has_around }
-import ./tables { Entry, Spellings }
-import ./word_edges
-
-part proofs/phrases
 
 // A phrase that's been through `raw_text.prepare`, with single spaces between its words.
 pub type Phrase = Text where it.size > 0
@@ -29,547 +22,13 @@ pub fn parse_list(contents: Str) -> List<Phrase> {
   raw_text.split_lines(contents).filter_map(line => parse(line))
 }
 
-// An occurrence of the phrase that has this index in `Finder.phrases`.
-pub data Found { index: Size, span: Span }
-
-// `patterns` has one for each phrase. `needles` are the searcher's, each once however many phrases
-// have it. A phrase owns the needles of its longest word, and is only tried where a text has one.
-pub type Finder {
-  pub readonly phrases: List<Phrase>,
-  pub readonly case: Case,
-  pub readonly needs_whole_words: Bool,
-  pub readonly entries: ProofOnly<List<Entry>>,
-  patterns: List<Pattern>,
-  needles: List<Needle>,
-  owners: Map<Needle, List<Size>>,
-  searcher: multi_search.Searcher,
-}
-  claim @patterns.size == @phrases.size
-  claim every index, pattern in @patterns {
-    are_words_of(pattern.words, phrase_key(@phrases[index], @case), @entries, @case)
-  }
-
-  claim every index, pattern in @patterns { owns_a_clue(index, pattern, @owners) }
-
-type Pattern { words: List<Word>, clues: List<Clue> }
-  claim every clue in @clues { clue.is_in_every_mix(@words) }
-
-// The places in a key where each needle that it has ends.
-type Ends = Map<Needle, List<Size>>
-
-pub type TooManyPhrases {}
-
 pub spec fn phrase_key(phrase: Str, case: Case) -> [u8] {
   search_key.key_of(phrase.chars.remaining(), case)
 }
 
-// A phrase's words are what stands between its spaces. If none has a spelling, it's kept whole.
-spec fn are_words_of(words: [Word], key: [u8], entries: [Entry], case: Case) -> Bool {
-  opaque
-  if words.any(word => word.spellings.size > 0) {
-    return tables.are_words_of(words, key, entries, case)
-  }
-
-  words.size == 1 and words[0].typed == key and any parts: List<Word> {
-    tables.are_words_of(parts, key, entries, case) and parts.all(part => part.spellings.size == 0)
-  }
-}
-
-// Of phrases that would match the same text without a table, only the first is kept.
-spec fn without_repeats(given: [Phrase], case: Case) -> [Phrase] {
-  last = given.last() else return []
-  earlier = without_repeats(given[..given.size - 1], case)
-  is_repeat = earlier.any(phrase => phrase_key(phrase, case) == phrase_key(last, case))
-  if is_repeat { earlier } else { earlier + [last] }
-}
-
-pub fn Finder.new(
-  given: [Phrase],
-  case: Case,
-  needs_whole_words: Bool = false,
-  entries: [Entry] = [],
-) -> Finder {
-  claim if succeeds {
-    result.phrases == without_repeats(given, case)
-      and result.case == case
-      and result.needs_whole_words == needs_whole_words
-      and result.entries == entries
-  }
-
-  spellings = Spellings(entries, case)
-  var phrases = List<Phrase>(), patterns = List<Pattern>(), seen = Set<Text>()
-  for at, phrase in given {
-    invariant phrases == without_repeats(given[..at], case) and patterns.size == phrases.size
-    invariant every index, pattern in patterns {
-      are_words_of(pattern.words, phrase_key(phrases[index], case), entries, case)
-    }
-
-    invariant every key: Text {
-      seen.has(key) == phrases.any(kept => phrase_key(kept, case) == key)
-    }
-
-    key = key_text(phrase, case)
-    if seen.add(key) {
-      words = words_of(key, spellings)
-      patterns.push(Pattern { clues: mixes.clues(words), words })
-      phrases.push(phrase)
-    }
-  }
-
-  needles = needles_of(patterns)
-  texts = needles.map(needle => needle.text.bytes)
-
-  // The searcher's own `ignore_case` only knows ASCII, so the keys are folded instead.
-  searcher = multi_search.compile(texts, :overlapping, ignore_case: false)
-    else fail TooManyPhrases {}
-  Finder {
-    phrases,
-    case,
-    needs_whole_words,
-    entries: proof_only(entries),
-    owners: owners_of(patterns),
-    patterns,
-    needles,
-    searcher,
-  }
-}
-
-fn words_of(key: KeyText, spellings: Spellings) -> List<Word> {
-  claim are_words_of(result, key, spellings.entries, spellings.case)
-
-  words = spellings.words_of(key)
-
-  // A whole phrase is rarer than any of its words, and quicker to compare.
-  if words.all(word => word.spellings.is_empty()) {
-    [Word { typed: key, spellings: Set() }]
-  } else {
-    words
-  }
-}
-
-fn needles_of(patterns: [Pattern]) -> List<Needle> {
-  var needles = Set<Needle>()
-  for pattern in patterns {
-    for clue in pattern.clues { needles.extend(clue.needles) }
-  }
-
-  needles.into_list()
-}
-
-spec fn owns_a_clue(index: Int, pattern: Pattern, owners: Map<Needle, List<Size>>) -> Bool {
-  any clue in pattern.clues {
-    every needle in clue.needles { (owners.get(needle) else []).any(owner => owner == index) }
-  }
-}
-
-fn owners_of(patterns: [Pattern]) -> Map<Needle, List<Size>> {
-  claim every index, pattern in patterns { owns_a_clue(index, pattern, result) }
-
-  var owners = Map<Needle, List<Size>>()
-  for index, pattern in patterns {
-    invariant every earlier in 0..index { owns_a_clue(earlier, patterns[earlier], owners) }
-
-    longest = pattern.words.find_max_by(word => word.typed.size) else panic("there's a word")
-    needles = pattern.clues[longest].needles
-    for at, needle in needles {
-      invariant every earlier in 0..index { owns_a_clue(earlier, patterns[earlier], owners) }
-      invariant every done in needles[..at] { (owners.get(done) else []).has(index) }
-
-      owners.get_or_insert(needle, []).push(index)
-    }
-  }
-
-  owners
-}
-
+// Returns the phrase as it's compared with a text, or with a table's words.
 pub fn key_text(phrase: Phrase, case: Case) -> KeyText {
   claim result == phrase_key(phrase, case)
 
   SearchKey(phrase, case).text
-}
-
-// The span has the phrase with this index in some mix of spellings, apart from the differences that
-// a search ignores.
-pub spec fn Finder.occurs(self, index: Int, text: Str, span: Span) -> Bool {
-  opaque
-
-  claim if result {
-    0 <= index < @phrases.size and span.start < span.end <= text.size
-  }
-
-  piece = text.slice(span.start, span.end) else return false
-  key = search_key.key_of(piece.chars.remaining(), @case)
-  search_key.is_match(text.chars.remaining(), span.start, span.end, key, @case)
-    and @accepts(index, key, text, span.start, span.end)
-}
-
-// `piece` is the key of the text from `start` to `end`.
-spec fn Finder.accepts(self, index: Int, piece: [u8], text: Str, start: Int, end: Int) -> Bool {
-  begins_at_edge = not word_edges.is_inside_word(text, start)
-  ends_at_edge = not word_edges.is_inside_word(text, end)
-  0 <= index < @patterns.size
-    and mixes.is_mix(@patterns[index].words, piece, begins_at_edge, ends_at_edge)
-    and (begins_at_edge and ends_at_edge or not @needs_whole_words)
-}
-
-// The occurrences of any one phrase come in order of position, and none lies within another.
-pub spec fn is_in_order(all: [Found]) -> Bool {
-  every j in 0..all.size {
-    every i in 0..j {
-      all[i].index != all[j].index or all[i].span.is_before(all[j].span)
-    }
-  }
-}
-
-// This occurrence is one of `all`, or lies within one that's of the same phrase.
-pub spec fn is_covered(found: Found, all: [Found]) -> Bool {
-  any outer in all {
-    outer.index == found.index and found.span.is_within(outer.span)
-  }
-}
-
-// The library doesn't prove this of its search, so the claims that need it have it as a condition.
-pub spec fn Finder.search_misses_nothing(self, text: Str) -> Bool {
-  key = SearchKey(text, @case)
-  @has_every_needle(@search(text, key), text, key)
-}
-
-pub fn Finder.occurrences(self, text: Str) -> List<Found> {
-  claim every found in result { @occurs(found.index, text, found.span) }
-  claim is_in_order(result)
-  claim if @search_misses_nothing(text) {
-    every found: Found {
-      if @occurs(found.index, text, found.span) { is_covered(found, result) }
-    }
-  }
-
-  key = SearchKey(text, @case)
-  ends = @search(text, key)
-  candidates = @candidates(ends)
-  var all = List<Found>()
-  for index in candidates {
-    invariant is_in_order(all)
-    invariant every found in all {
-      @occurs(found.index, text, found.span) and not _rest.has(found.index)
-    }
-
-    invariant if @search_misses_nothing(text) {
-      every found: Found {
-        if @occurs(found.index, text, found.span)
-            and candidates.has(found.index)
-            and not _rest.has(found.index) {
-          is_covered(found, all)
-        }
-      }
-    }
-
-    spans = @outer_spans(index, ends, text, key)
-    spec earlier = all
-    for at, span in spans {
-      invariant all.size == earlier.size + at and all[..earlier.size] == earlier
-      invariant every i in 0..at { all[earlier.size + i] == Found { index, span: spans[i] } }
-
-      all.push(Found { index, span })
-    }
-  }
-
-  prove every found: Found {
-    if @search_misses_nothing(text) and @occurs(found.index, text, found.span) {
-      candidates.has(found.index)
-    }
-  } by {
-    occurrence_has_needle(self, found.index, found.span, ends, text, key)
-  }
-
-  all
-}
-
-// Whatever is listed without a table lies within something that's listed with it.
-pub proof fn table_loses_nothing(plain: Finder, with_table: Finder, text: Str) {
-  require plain.entries.size == 0 and plain.phrases == with_table.phrases
-  require plain.case == with_table.case and plain.needs_whole_words == with_table.needs_whole_words
-  claim if plain.occurrences(text) returns fewer and with_table.occurrences(text) returns more {
-    if with_table.search_misses_nothing(text) {
-      every found in fewer { is_covered(found, more) }
-    }
-  }
-
-  prove every found: Found {
-    if plain.occurs(found.index, text, found.span) {
-      with_table.occurs(found.index, text, found.span)
-    }
-  } by {
-    plain_occurs_as_typed(plain, found.index, text, found.span)
-    typed_occurs(with_table, found.index, text, found.span)
-  }
-}
-
-// Without a table, just the phrase as typed occurs, and each occurrence is listed itself.
-pub proof fn no_table_lists_all(plain: Finder, found: Found, text: Str) {
-  require plain.entries.size == 0
-  claim if plain.occurrences(text) returns all {
-    if plain.search_misses_nothing(text) {
-      all.has(found) == plain.is_as_typed(found.index, text, found.span)
-    }
-  }
-
-  if plain.is_as_typed(found.index, text, found.span) {
-    typed_occurs(plain, found.index, text, found.span)
-  }
-
-  if plain.occurs(found.index, text, found.span) {
-    plain_occurs_as_typed(plain, found.index, text, found.span)
-    prove every outer: Span {
-      if plain.occurs(found.index, text, outer) and found.span.is_within(outer) {
-        outer == found.span
-      }
-    } by {
-      typed_never_nests(plain, found.index, text, found.span, outer)
-    }
-  }
-}
-
-spec fn Finder.is_as_typed(self, index: Int, text: Str, span: Span) -> Bool {
-  0 <= index < @phrases.size
-    and search_key.is_match(
-      text.chars.remaining(),
-      span.start,
-      span.end,
-      phrase_key(@phrases[index], @case),
-      @case,
-    )
-    and not (@needs_whole_words
-      and (word_edges.is_inside_word(text, span.start)
-        or word_edges.is_inside_word(text, span.end)))
-}
-
-// Returns the occurrences of one phrase, except those that lie within another.
-fn Finder.outer_spans(self, index: Size, ends: Ends, text: Str, key: SearchKey) -> List<Span> {
-  proved require is_key_of(key, text, @case)
-  require index < @patterns.size
-  claim are_in_order(result) and every span in result { @occurs(index, text, span) }
-  claim if @has_every_needle(ends, text, key) {
-    every span: Span {
-      if @occurs(index, text, span) { has_around(result, span.start, span.end) }
-    }
-  }
-
-  clue = @patterns[index].rarest_clue(ends)
-  var spans = @outer_hits(index, clue, ends_of(clue, ends), text, key)
-  spec hits = spans
-  for at in 0..spans.size {
-    // The spans so far have been taken from the key back to the text.
-    invariant every i in 0..at { original_span(key, hits[i].start, hits[i].end, spans[i]) }
-
-    hit = spans[at]
-    spans[at] = Span { start: key.original_offset(hit.start), end: key.original_offset(hit.end) }
-  }
-
-  proof hits_lead_to_spans(self, index, hits, spans, text, key)
-  spans
-}
-
-// The key from `start` to `end` is a mix of this phrase's words, in a place where that may be.
-spec fn Finder.is_hit(self, index: Int, start: Int, end: Int, text: Str, key: SearchKey) -> Bool {
-  opaque
-
-  claim if result {
-    0 <= index < @patterns.size and 0 <= start <= end <= key.text.size
-  }
-
-  0 <= start <= end <= key.text.size
-    and @accepts(index, key.text.bytes[start..end], text, key.offset(start), key.offset(end))
-}
-
-// The same as `outer_spans`, but these are spans of the key.
-fn Finder.outer_hits(
-  self,
-  index: Size,
-  clue: Clue,
-  needle_ends: [Size],
-  text: Str,
-  key: SearchKey,
-) -> List<Span> {
-  proved require needle_ends.is_sorted()
-  proved require index < @patterns.size and clue.is_in_every_mix(@patterns[index].words)
-  claim are_in_order(result)
-    and every hit in result { @is_hit(index, hit.start, hit.end, text, key) }
-  claim if has_needles(needle_ends, clue, text, key) { @covers_all(result, index, text, key) }
-
-  var hits = List<Span>(), untried = 0, reached = 0
-  for at, needle_end in needle_ends {
-    invariant untried >= 0 and every i in 0..at { needle_ends[i] - clue.nearest < untried }
-    invariant are_in_order(hits) and reached == (hits.last()?.end else 0)
-    invariant @covers_before(untried, hits, index, clue, needle_ends, text, key)
-
-    first = max(untried, needle_end - clue.farthest)
-    untried = max(first, needle_end - clue.nearest + 1)
-    for start in first..untried {
-      invariant are_in_order(hits) and reached == (hits.last()?.end else 0)
-      invariant every hit in hits {
-        hit.start < start and hit.end <= reached and @is_hit(index, hit.start, hit.end, text, key)
-      }
-
-      // No hit that begins earlier has been missed.
-      invariant @covers_before(start, hits, index, clue, needle_ends, text, key)
-
-      // The starts are tried in order, so a hit is within an earlier one unless it reaches further.
-      if @farthest_end(index, start, text, key) is some(end) and end > reached {
-        hits.push(Span { start, end })
-        reached = end
-      }
-    }
-  }
-
-  prove every start in 0..=key.text.size {
-    every end in 0..=key.text.size {
-      if has_needles(needle_ends, clue, text, key) and @is_hit(index, start, end, text, key) {
-        has_around(hits, start, end)
-      }
-    }
-  } by {
-    hit_has_needle(self, index, start, end, clue, text, key)
-  }
-
-  hits
-}
-
-// Returns the end of the longest hit that begins at `start` in the key.
-fn Finder.farthest_end(self, index: Size, start: Size, text: Str, key: SearchKey) -> Size? {
-  claim if result is some(end) { start < end and @is_hit(index, start, end, text, key) }
-  claim every end in 0..=key.text.size {
-    if @is_hit(index, start, end, text, key) { result is some(farthest) and end <= farthest }
-  }
-
-  words = @patterns[index].words
-  rest = key.text.bytes[start..]
-  prove every end in 0..=key.text.size {
-    if @is_hit(index, start, end, text, key) {
-      start < end and mixes.is_mix(words, rest[..end - start], true, true)
-    }
-  } by {
-    hit_is_whole_characters(self, index, start, end, text, key)
-  }
-
-  // This is only a shortcut, for the usual search, where edges don't matter.
-  if words is [whole] and whole.spellings.is_empty() and not @needs_whole_words {
-    return if rest.starts_with(whole.typed) { start + whole.typed.size } else { none }
-  }
-
-  // Edges take longer to look up, so that waits until there's a mix which may need them.
-  var farthest: Size? = none
-  sizes = mixes.sizes(words, rest, true, true)
-  prove every end in 0..=key.text.size {
-    if @is_hit(index, start, end, text, key) {
-      any size in sizes { start + size == end }
-    }
-  } by {
-    prove sizes.has(end - start)
-  }
-
-  for at, size in sizes {
-    invariant every tried in sizes[..at] {
-      if @is_hit(index, start, start + tried, text, key) {
-        farthest is some(end) and start + tried <= end
-      }
-    }
-
-    begins_at_edge = word_edges.is_edge(text, key.original_offset(start))
-    ends_at_edge = word_edges.is_edge(text, key.original_offset(start + size))
-    is_allowed = begins_at_edge and ends_at_edge
-      or not @needs_whole_words and mixes.sizes(words, rest, begins_at_edge, ends_at_edge).has(size)
-    prove is_allowed == @is_hit(index, start, start + size, text, key)
-    if is_allowed { farthest = max(farthest else 0, start + size) }
-  }
-
-  farthest
-}
-
-fn Finder.search(self, text: Str, key: SearchKey) -> Ends {
-  // It takes too many steps to try on a longer key.
-  tested claim if key.text.size <= 40 { @has_every_needle(result, text, key) }
-
-  // A needle's number is quicker to look up than the needle is.
-  var by_number = Map<Int, List<Size>>()
-  @searcher.each_end(key.text.bytes, (end, number) => {
-    if has_edges(@needles[number], end, text, key) { by_number.get_or_insert(number, []).push(end) }
-  })
-
-  var ends = Ends()
-  for number, places in take by_number { ends[@needles[number]] = places }
-  ends
-}
-
-// A needle that ends at this place in the key has the edges that it needs.
-fn has_edges(needle: Needle, end: Int, text: Str, key: SearchKey) -> Bool {
-  claim result == fits(needle, end, text, key)
-
-  start = end - needle.text.size
-  (not needle.needs_edge_before or word_edges.is_edge(text, key.original_offset(start)))
-    and (not needle.needs_edge_after or word_edges.is_edge(text, key.original_offset(end)))
-}
-
-spec fn fits(needle: Needle, end: Int, text: Str, key: SearchKey) -> Bool {
-  start = end - needle.text.size
-  not (needle.needs_edge_before and word_edges.is_inside_word(text, key.offset(start)))
-    and not (needle.needs_edge_after and word_edges.is_inside_word(text, key.offset(end)))
-}
-
-// Returns the phrases that own a needle that was found. No other can occur.
-fn Finder.candidates(self, ends: Ends) -> Set<Size> {
-  claim every index, pattern in @patterns {
-    if pattern.clues.all(clue => clue.needles.any(needle => ends.has(needle))) { result.has(index) }
-  }
-
-  var indexes = Set<Size>()
-  for needle, _ in ends {
-    invariant every done, _ in ends {
-      _rest.has(done) or every owner in (@owners.get(done) else []) { indexes.has(owner) }
-    }
-
-    indexes.extend(@owners.get(needle) else [])
-  }
-
-  indexes
-}
-
-// Returns the clue that leaves the fewest starts to try. Only the text can tell which that is,
-// since a long word may be frequent, and a short abbreviation rare.
-fn Pattern.rarest_clue(self, ends: Ends) -> read Clue {
-  @clues.min_by(clue => {
-    finds = clue.needles.sum(needle => ends.get(needle)?.size else 0)
-    finds * (clue.farthest - clue.nearest + 1)
-  }) else panic("there's a word")
-}
-
-fn ends_of(clue: Clue, ends: Ends) -> List<Size> {
-  claim result.is_sorted()
-  claim every needle in clue.needles {
-    every end in (ends.get(needle) else []) { result.has(end) }
-  }
-
-  var all = List<Size>()
-  for needle in clue.needles { all.extend(ends.get(needle) else []) }
-  all.sort()
-  all
-}
-
-spec fn Finder.has_every_needle(self, ends: Ends, text: Str, key: SearchKey) -> Bool {
-  every pattern in @patterns {
-    every clue in pattern.clues {
-      every needle in clue.needles { has_needle(ends.get(needle) else [], needle, text, key) }
-    }
-  }
-}
-
-spec fn has_needles(ends: [Size], clue: Clue, text: Str, key: SearchKey) -> Bool {
-  every needle in clue.needles { has_needle(ends, needle, text, key) }
-}
-
-spec fn has_needle(ends: [Size], needle: Needle, text: Str, key: SearchKey) -> Bool {
-  every at in 0..=key.text.size {
-    if appears_at(key.text, needle.text, at) and fits(needle, at + needle.text.size, text, key) {
-      ends.any(end => end == at + needle.text.size)
-    }
-  }
 }

@@ -1,230 +1,7 @@
-import ./helpers { all_code_points }
-
-fn finder_of(typed: [Str], case: Case) -> Finder {
-  Finder(typed.map(each_typed => parse(each_typed) else panic("a blank phrase")), case)
-}
-
-// Returns each occurrence as "INDEX@START:TEXT".
-fn found_in(text: Str, typed: [Str], case: Case = :matters) -> List<Text> {
-  all = finder_of(typed, case).occurrences(text)
-  all
-    .map(found => "{found.index}@{found.span.start}:{text[found.span.start..found.span.end]}")
-    .sorted()
-}
-
 expect parse("  good \t\n faith\u{a0}") == "good faith"
 expect parse("cafe\u{301}") == "caf\u{e9}"
 expect parse(each("", " ", "\n\u{3000}")) is none
 expect parse_list("\u{feff}good faith\r\n\r\n  \nSir\rMadam") == ["good faith", "Sir", "Madam"]
-
-test "phrases that overlap each other are all found" {
-  expect found_in("the common good faith", ["the common good", "good faith", "common"])
-    == ["0@0:the common good", "1@11:good faith", "2@4:common"]
-}
-
-test "a phrase can overlap itself" {
-  expect found_in("no no no", ["no no"]) == ["0@0:no no", "0@3:no no"]
-}
-
-test "a space matches any run of white space" {
-  expect found_in("  good \u{a0} faith  good faith goodfaith", ["good faith"])
-    == ["0@17:good faith", "0@2:good \u{a0} faith"]
-}
-
-test "case is ignored in any alphabet, but only on request" {
-  expect found_in("ÉTÉ été", ["été"], :matters) == ["0@6:été"]
-  expect found_in("ÉTÉ été", ["été"], :ignored) == ["0@0:ÉTÉ", "0@6:été"]
-  expect found_in("ΛΟΓΟΣ", ["λογος"], :ignored) == ["0@0:ΛΟΓΟΣ"]
-}
-
-test "Turkish capitals match their small letters" {
-  expect found_in("İyi niyet", ["iyi niyet"], :ignored) == ["0@0:İyi niyet"]
-  expect found_in("Işık IŞIK", ["ışık"], :ignored) == ["0@0:Işık", "0@7:IŞIK"]
-  expect found_in("İyi Işık", ["iyi", "ışık"], :matters).is_empty()
-}
-
-fn letters_with_case() -> List<Char> {
-  all_code_points().filter(char => unicode.is_upper(char) or unicode.is_lower(char))
-}
-
-fn expect_same_but_for_case(typed: Str, written: Str) {
-  text = raw_text.prepare(written)
-  expect found_in(text, [typed], :ignored) == ["0@0:{text}"]
-}
-
-test "every letter matches its capital and its small form" {
-  for letter in letters_with_case() {
-    for other in [unicode.upper_char(letter), unicode.lower_char(letter)] {
-      if other != letter { expect_same_but_for_case("{letter}", "{other}") }
-    }
-  }
-}
-
-test "every accented letter matches its other case, however that's encoded" {
-  for letter in letters_with_case() {
-    parts = unicode.nfd("{letter}")
-    base = parts.char_list()[0]
-    accents = parts[base.utf8_size()..]
-    if accents.is_empty() { continue }
-
-    for other in [unicode.upper_char(base), unicode.lower_char(base)] {
-      expect_same_but_for_case("{letter}", "{other}{accents}")
-    }
-  }
-}
-
-test "ignoring case doesn't ignore an accent that only one case composes with" {
-  expect found_in("h H\u{331} \u{1e96} H", ["h", "\u{1e96}"], :ignored)
-    == ["0@0:h", "0@10:H", "1@2:H\u{331}", "1@6:\u{1e96}"]
-}
-
-test "positions are right where folding changes a letter's size" {
-  // The long s folds from two bytes to one, and Ⱥ from two to three.
-  expect found_in("ſoſ Ⱥ Ⱥ sos", ["sos", "ⱥ ⱥ"], :ignored) == ["0@0:ſoſ", "0@12:sos", "1@6:Ⱥ Ⱥ"]
-}
-
-// Returns each occurrence of one phrase as "START:TEXT".
-fn respelled_in(
-  text: Str,
-  typed: Str,
-  contents: Str,
-  case: Case = :matters,
-  needs_whole_words: Bool = false,
-) -> List<Text> {
-  phrase = parse(typed) else panic("a blank phrase")
-  all = Finder([phrase], case, needs_whole_words, tables.parse(contents)).occurrences(text)
-  all.map(found => "{found.span.start}:{text[found.span.start..found.span.end]}")
-}
-
-test "lines for a word add up, but work one way and don't chain" {
-  contents = "the: ye\nye: yee\nthe: þe"
-  expect respelled_in("the ye yee þe", "the", contents) == ["0:the", "4:ye", "11:þe"]
-  expect respelled_in("the ye yee þe", "ye", contents) == ["4:ye", "7:yee"]
-}
-
-test "a word is looked up with and without punctuation, and with its case unless that's ignored" {
-  expect respelled_in("syr, syr", "sir,", "sir: syr") == ["0:syr,"]
-  expect respelled_in("syr, syr.,", "sir.,", "sir.: syr").is_empty()
-  expect respelled_in("syr, syr", "sir,", "sir,: syr") == ["0:syr", "5:syr"]
-  expect respelled_in("Ye ye", "The", "the: ye").is_empty()
-  expect respelled_in("Ye ye", "Sır", "SIR: YE", :ignored) == ["0:Ye", "3:ye"]
-}
-
-test "a spelling isn't found inside a word, but a word as typed still is" {
-  text = "bathe goode, eye good, ye goods, ye goodes"
-  expect respelled_in(text, "the good", "the: ye\ngood: goode")
-    == ["2:the goode", "23:ye good", "33:ye good"]
-  expect respelled_in(text, "the good", "the: ye\ngood: goode", needs_whole_words: true).is_empty()
-}
-
-test "a match within another isn't listed, but one that only overlaps is" {
-  expect respelled_in("a b c", "b", each("b: a b c, a b", "b: a b, a b c")) == ["0:a b c"]
-  expect respelled_in("a b c", "b", "b: a b, b c") == ["0:a b", "2:b c"]
-}
-
-test "an outer match that isn't whole words doesn't hide one that is" {
-  contents = "so: a so b"
-  expect respelled_in("a so b so sox", "so so", contents) == ["0:a so b so", "7:so so"]
-  expect respelled_in("ab-a x", "b-a x", "b-a: a") == ["1:b-a x"]
-  expect respelled_in("ab-a x", "b-a x", "b-a: a", needs_whole_words: true) == ["3:a x"]
-}
-
-test "phrases that are found by the same word are all listed" {
-  given = parse_list("common good\nthe common\ncommon")
-  finder = Finder(given, :matters, entries: tables.parse("common: comon, comon"))
-  all = finder.occurrences("the comon good")
-  expect all.map(found => (found.index, found.span.start)).sorted() == [(0, 4), (1, 0), (2, 4)]
-}
-
-test "a phrase is tried where its rarest word is, however short or long that's spelled" {
-  finder = Finder(parse_list("the Majesty"), :matters, entries: tables.parse("Majesty: M"))
-  (text, expected) = each(
-    ("the Mayor, the Moor, the M, the Master, the Mint, the Mall, the Mace, the Mass", [26]),
-    ("his Majesty, her Majesty, the Majesty", [30]),
-  )
-  ends = finder.search(text, SearchKey(text, :matters))
-  expect ends_of(finder.patterns[0].rarest_clue(ends), ends) == expected
-}
-
-// The two ways to write each of these are alike when case is ignored.
-table Sample | one: Str | other: Str {
-  the        | "the"    | "The"
-  ye         | "ye"     | "y\u{ad}e"
-  over       | "o'er"   | "O’er"
-}
-
-type Samples = List<Sample> where 1 <= it.size <= 3
-
-// Gives one of a line's spellings again, in a line of its own that goes anywhere in the table.
-data Repeat { line: u8, spelling: u8, place: u8, times: u8 }
-
-test "a spelling that's given again leaves no trace in what's searched for, or what's found" (
-  lines: List<(Sample, Samples)>,
-  repeats: List<Repeat>,
-  typed: Samples,
-  written: List<Sample>,
-) {
-  once = lines.map(((headword, spellings)) => {
-    "{headword.one}: {spellings.map(spelling => spelling.one).join(",")}"
-  })
-
-  var again = copy once
-  for repeat in repeats {
-    if lines.is_empty() { break }
-    (headword, spellings) = lines[Int(repeat.line) % lines.size]
-    spelling = spellings[Int(repeat.spelling) % spellings.size]
-    line = "{headword.other}: {spelling.other}{",{spelling.one}".repeat(Int(repeat.times) % 3)}"
-    again.insert(Int(repeat.place) % (again.size + 1), line)
-  }
-
-  given = parse_list(typed.map(sample => sample.one).join(" "))
-  plain = Finder(given, :ignored, entries: tables.parse(once.join("\n")))
-  repeated = Finder(given, :ignored, entries: tables.parse(again.join("\n")))
-  expect repeated.searcher.count() == plain.searcher.count()
-  expect repeated.patterns[0].words == plain.patterns[0].words
-
-  text = written.map(sample => sample.one).join(" ")
-  expect repeated.occurrences(text) == plain.occurrences(text)
-}
-
-test "a phrase that's given twice is kept once" {
-  typed = ["Good faith", "good  faith", "good faith"]
-  expect finder_of(typed, :matters).phrases == ["Good faith", "good faith"]
-  expect finder_of(typed, :ignored).phrases == ["Good faith"]
-}
-
-// Spells a number in binary, without its leading 1, so 2 to 255 give every word of up to 7 letters.
-fn word(number: Int) -> Text {
-  number.to_radix(2, 1)[1..].replace("0", "a").replace("1", "é")
-}
-
-// That the search misses nothing is the one part that's neither proved nor checked as it runs.
-fn expect_all_found(words: [Text], text: Str) {
-  finder = finder_of(words.map(each_word => each_word[..]), :matters)
-  all = finder.occurrences(text)
-  for index, phrase in finder.phrases {
-    var starts = List<Int>()
-    for at in 0..text.size {
-      if text.bytes[at..].starts_with(phrase) { starts.push(at) }
-    }
-
-    expect all.filter(found => found.index == index).map(found => found.span.start) == starts
-  }
-}
-
-type WordNumber = Int where 2 <= it <= 255
-type WordNumbers = List<WordNumber> where it.size <= 100
-
-test "no match is missed, however the phrases nest" (numbers: WordNumbers, text: WordNumbers) {
-  expect_all_found(numbers.map(number => word(number)), text.map(number => word(number)).join(""))
-}
-
-// The searcher uses other tables for more than 64 phrases.
-test "no match is missed among many phrases" {
-  var words = List<Text>()
-  for number in 2..=255 { words.push(word(number)) }
-  expect_all_found(words.last_items(each(1, 64, 65, 254)), words.join(" "))
-}
 
 table ListPiece   | text: Str {
   letter          | "a"

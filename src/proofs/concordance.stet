@@ -12,7 +12,7 @@ spec fn listed_under(index: Int, all: [Found], document_index: Size) -> [Occurre
     found.index != index or result.has(Occurrence { document_index, span: found.span })
   }
 
-  claim if phrases.is_in_order(all) { is_in_order(result) }
+  claim if finder.is_in_order(all) { is_in_order(result) }
 
   last = all.last() else return []
   earlier = listed_under(index, all[..all.size - 1], document_index)

@@ -1,5 +1,5 @@
-// Lemmas for phrases.stet.
-part of phrases
+// Lemmas for finder.stet.
+part of finder
 
 spec fn is_key_of(key: SearchKey, text: Str, case: Case) -> Bool {
   key.original == text.chars.remaining() and key.case == case
