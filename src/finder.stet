@@ -1,6 +1,6 @@
 // Finds every occurrence of a set of phrases in one pass over a text.
-import extra/multi_search
-import ./mixes { Clue, Needle, Word }
+import ./mixes { Clue, Word }
+import ./needles { Ends, Needle, NeedleSearch, misses_none }
 import ./phrases { Phrase, key_text, phrase_key }
 import ./search_key { Case, KeyText, SearchKey }
 import ./span { Span, are_in_order, has_around }
@@ -12,7 +12,7 @@ part proofs/finder
 // An occurrence of the phrase that has this index in `Finder.phrases`.
 pub data Found { index: Size, span: Span }
 
-// `patterns` has one for each phrase. `needles` are the searcher's, each once however many phrases
+// `patterns` has one for each phrase. `search` has each needle once, however many phrases
 // have it. A phrase owns the needles of its longest word, and is only tried where a text has one.
 pub type Finder {
   pub readonly phrases: List<Phrase>,
@@ -20,9 +20,8 @@ pub type Finder {
   pub readonly needs_whole_words: Bool,
   pub readonly entries: ProofOnly<List<Entry>>,
   patterns: List<Pattern>,
-  needles: List<Needle>,
   owners: Map<Needle, List<Size>>,
-  searcher: multi_search.Searcher,
+  search: NeedleSearch,
 }
   claim @patterns.size == @phrases.size
   claim every index, pattern in @patterns {
@@ -30,14 +29,10 @@ pub type Finder {
   }
 
   claim every index, pattern in @patterns { owns_a_clue(index, pattern, @owners) }
+  claim every pattern in @patterns { is_searched_for(pattern, @search.needles) }
 
 type Pattern { words: List<Word>, clues: List<Clue> }
   claim every clue in @clues { clue.is_in_every_mix(@words) }
-
-// The places in a key where each needle that it has ends.
-type Ends = Map<Needle, List<Size>>
-
-pub type TooManyPhrases {}
 
 // A phrase's words are what stands between its spaces. If none has a spelling, it's kept whole.
 spec fn are_words_of(words: [Word], key: [u8], entries: [Entry], case: Case) -> Bool {
@@ -92,12 +87,7 @@ pub fn Finder.new(
     }
   }
 
-  needles = needles_of(patterns)
-  texts = needles.map(needle => needle.text.bytes)
-
-  // The searcher's own `ignore_case` only knows ASCII, so the keys are folded instead.
-  searcher = multi_search.compile(texts, :overlapping, ignore_case: false)
-    else fail TooManyPhrases {}
+  search = NeedleSearch(needles_of(patterns))
   Finder {
     phrases,
     case,
@@ -105,8 +95,7 @@ pub fn Finder.new(
     entries: proof_only(entries),
     owners: owners_of(patterns),
     patterns,
-    needles,
-    searcher,
+    search,
   }
 }
 
@@ -123,10 +112,28 @@ fn words_of(key: KeyText, spellings: Spellings) -> List<Word> {
   }
 }
 
+spec fn is_searched_for(pattern: Pattern, needles: [Needle]) -> Bool {
+  every clue in pattern.clues {
+    every needle in clue.needles { needles.has(needle) }
+  }
+}
+
 fn needles_of(patterns: [Pattern]) -> List<Needle> {
+  claim every pattern in patterns { is_searched_for(pattern, result) }
+
   var needles = Set<Needle>()
-  for pattern in patterns {
-    for clue in pattern.clues { needles.extend(clue.needles) }
+  for index, pattern in patterns {
+    invariant every earlier in patterns[..index] { is_searched_for(earlier, needles.keys()) }
+
+    spec before = needles
+    for at, clue in pattern.clues {
+      invariant every needle in before { needles.has(needle) }
+      invariant every done in pattern.clues[..at] {
+        every needle in done.needles { needles.has(needle) }
+      }
+
+      needles.extend(clue.needles)
+    }
   }
 
   needles.into_list()
@@ -200,8 +207,9 @@ pub spec fn is_covered(found: Found, all: [Found]) -> Bool {
 
 // The library doesn't prove this of its search, so the claims that need it have it as a condition.
 pub spec fn Finder.search_misses_nothing(self, text: Str) -> Bool {
+  opaque
   key = SearchKey(text, @case)
-  @has_every_needle(@search(text, key), text, key)
+  misses_none(@search.ends_in(text, key), @search.needles, text, key)
 }
 
 pub fn Finder.occurrences(self, text: Str) -> List<Found> {
@@ -214,7 +222,7 @@ pub fn Finder.occurrences(self, text: Str) -> List<Found> {
   }
 
   key = SearchKey(text, @case)
-  ends = @search(text, key)
+  ends = @search.ends_in(text, key)
   candidates = @candidates(ends)
   var all = List<Found>()
   for index in candidates {
@@ -318,7 +326,7 @@ fn Finder.outer_spans(self, index: Size, ends: Ends, text: Str, key: SearchKey) 
   proved require is_key_of(key, text, @case)
   require index < @patterns.size
   claim are_in_order(result) and every span in result { @occurs(index, text, span) }
-  claim if @has_every_needle(ends, text, key) {
+  claim if misses_none(ends, @search.needles, text, key) {
     every span: Span {
       if @occurs(index, text, span) { has_around(result, span.start, span.end) }
     }
@@ -364,7 +372,7 @@ fn Finder.outer_hits(
   proved require index < @patterns.size and clue.is_in_every_mix(@patterns[index].words)
   claim are_in_order(result)
     and every hit in result { @is_hit(index, hit.start, hit.end, text, key) }
-  claim if has_needles(needle_ends, clue, text, key) { @covers_all(result, index, text, key) }
+  claim if clue.ends_only_at(needle_ends, text, key) { @covers_all(result, index, text, key) }
 
   var hits = List<Span>(), untried = 0, reached = 0
   for at, needle_end in needle_ends {
@@ -393,7 +401,7 @@ fn Finder.outer_hits(
 
   prove every start in 0..=key.text.size {
     every end in 0..=key.text.size {
-      if has_needles(needle_ends, clue, text, key) and @is_hit(index, start, end, text, key) {
+      if clue.ends_only_at(needle_ends, text, key) and @is_hit(index, start, end, text, key) {
         has_around(hits, start, end)
       }
     }
@@ -455,36 +463,6 @@ fn Finder.farthest_end(self, index: Size, start: Size, text: Str, key: SearchKey
   farthest
 }
 
-fn Finder.search(self, text: Str, key: SearchKey) -> Ends {
-  // It takes too many steps to try on a longer key.
-  tested claim if key.text.size <= 40 { @has_every_needle(result, text, key) }
-
-  // A needle's number is quicker to look up than the needle is.
-  var by_number = Map<Int, List<Size>>()
-  @searcher.each_end(key.text.bytes, (end, number) => {
-    if has_edges(@needles[number], end, text, key) { by_number.get_or_insert(number, []).push(end) }
-  })
-
-  var ends = Ends()
-  for number, places in take by_number { ends[@needles[number]] = places }
-  ends
-}
-
-// A needle that ends at this place in the key has the edges that it needs.
-fn has_edges(needle: Needle, end: Int, text: Str, key: SearchKey) -> Bool {
-  claim result == fits(needle, end, text, key)
-
-  start = end - needle.text.size
-  (not needle.needs_edge_before or word_edges.is_edge(text, key.original_offset(start)))
-    and (not needle.needs_edge_after or word_edges.is_edge(text, key.original_offset(end)))
-}
-
-spec fn fits(needle: Needle, end: Int, text: Str, key: SearchKey) -> Bool {
-  start = end - needle.text.size
-  not (needle.needs_edge_before and word_edges.is_inside_word(text, key.offset(start)))
-    and not (needle.needs_edge_after and word_edges.is_inside_word(text, key.offset(end)))
-}
-
 // Returns the phrases that own a needle that was found. No other can occur.
 fn Finder.candidates(self, ends: Ends) -> Set<Size> {
   claim every index, pattern in @patterns {
@@ -522,24 +500,4 @@ fn ends_of(clue: Clue, ends: Ends) -> List<Size> {
   for needle in clue.needles { all.extend(ends.get(needle) else []) }
   all.sort()
   all
-}
-
-spec fn Finder.has_every_needle(self, ends: Ends, text: Str, key: SearchKey) -> Bool {
-  every pattern in @patterns {
-    every clue in pattern.clues {
-      every needle in clue.needles { has_needle(ends.get(needle) else [], needle, text, key) }
-    }
-  }
-}
-
-spec fn has_needles(ends: [Size], clue: Clue, text: Str, key: SearchKey) -> Bool {
-  every needle in clue.needles { has_needle(ends, needle, text, key) }
-}
-
-spec fn has_needle(ends: [Size], needle: Needle, text: Str, key: SearchKey) -> Bool {
-  every at in 0..=key.text.size {
-    if appears_at(key.text, needle.text, at) and fits(needle, at + needle.text.size, text, key) {
-      ends.any(end => end == at + needle.text.size)
-    }
-  }
 }

@@ -74,7 +74,7 @@ test "a phrase is tried where its rarest word is, however short or long that's s
     ("the Mayor, the Moor, the M, the Master, the Mint, the Mall, the Mace, the Mass", [26]),
     ("his Majesty, her Majesty, the Majesty", [30]),
   )
-  ends = finder.search(text, SearchKey(text, :matters))
+  ends = finder.search.ends_in(text, SearchKey(text, :matters))
   expect ends_of(finder.patterns[0].rarest_clue(ends), ends) == expected
 }
 
@@ -112,7 +112,7 @@ test "a spelling that's given again leaves no trace in what's searched for, or w
   given = parse_list(typed.map(sample => sample.one).join(" "))
   plain = Finder(given, :ignored, entries: tables.parse(once.join("\n")))
   repeated = Finder(given, :ignored, entries: tables.parse(again.join("\n")))
-  expect repeated.searcher.count() == plain.searcher.count()
+  expect repeated.search.needles.size == plain.search.needles.size
   expect repeated.patterns[0].words == plain.patterns[0].words
 
   text = written.map(sample => sample.one).join(" ")

@@ -1,6 +1,7 @@
 // Matches a phrase whose words may each be spelled in several ways. The mixes are far too many to
 // list, so it goes a word at a time. All the text here is that of SearchKeys.
-import ./search_key { KeyText }
+import ./needles { Needle }
+import ./search_key { KeyText, SearchKey }
 
 part proofs/mixes
 
@@ -107,13 +108,14 @@ fn add_ends(edit ends: List<Size>, word: Word, text: [u8], start: Size, may_resp
   }
 }
 
-// A word or a spelling, with the spaces that a mix has beside it. Where a spelling has no space, it
-// needs the edge of a word, so a short one isn't found in every word that has its letters.
-pub data Needle { text: KeyText, needs_edge_before: Bool = false, needs_edge_after: Bool = false }
-
 // What to search for, to learn where a mix may begin. Each mix has one of the needles, ending from
 // `nearest` to `farthest` bytes after its own start.
 pub data Clue { needles: List<Needle>, nearest: Size, farthest: Size }
+
+// Each of the clue's needles ends only at these places.
+pub spec fn Clue.ends_only_at(self, places: [Size], text: Str, key: SearchKey) -> Bool {
+  every needle in @needles { needle.ends_only_at(places, text, key) }
+}
 
 // The flags are those of `is_mix`.
 pub spec fn Clue.is_in(self, piece: [u8], begins_at_edge: Bool, ends_at_edge: Bool) -> Bool {
@@ -161,8 +163,10 @@ pub fn clues(words: [Word]) -> List<Clue> {
   all
 }
 
+// Each has the spaces that a mix has beside the word. Where a spelling has no space, it needs the
+// edge of a word, so a short one isn't found in every word that has its letters.
 fn Word.needles(self, is_first: Bool, is_last: Bool) -> List<Needle> {
-  claim has_needles_for(result, self, is_first, is_last)
+  claim @is_covered_by(result, is_first, is_last)
 
   before = if is_first { "" } else { " " }
   after = if is_last { "" } else { " " }

@@ -78,7 +78,7 @@ proof fn hit_has_needle(
   claim any needle in clue.needles {
     any at in 0..=key.text.size {
       appears_at(key.text, needle.text, at)
-        and fits(needle, at + needle.text.size, text, key)
+        and needle.has_edges_spec(at + needle.text.size, text, key)
         and clue.nearest <= at + needle.text.size - start <= clue.farthest
     }
   }
@@ -200,7 +200,7 @@ proof fn occurrence_has_needle(
   key: SearchKey,
 ) {
   require is_key_of(key, text, finder.case), finder.occurs(index, text, span)
-  require finder.has_every_needle(ends, text, key)
+  require misses_none(ends, finder.search.needles, text, key)
   claim every clue in finder.patterns[index].clues { clue.needles.any(needle => ends.has(needle)) }
 
   occurrence_is_hit(finder, index, span, text, key)

@@ -83,13 +83,13 @@ spec fn is_needle_for(needle: Needle, written: [u8], is_first: Bool, is_last: Bo
 }
 
 // The word and each spelling have a needle. Only a spelling's needs an edge, at the phrase's ends.
-spec fn has_needles_for(needles: [Needle], word: Word, is_first: Bool, is_last: Bool) -> Bool {
+spec fn Word.is_covered_by(self, needles: [Needle], is_first: Bool, is_last: Bool) -> Bool {
   any needle in needles {
-    is_needle_for(needle, word.typed, is_first, is_last)
+    is_needle_for(needle, @typed, is_first, is_last)
       and not needle.needs_edge_before
       and not needle.needs_edge_after
   }
-    and every spelling in word.spellings {
+    and every spelling in @spellings {
       any needle in needles {
         is_needle_for(needle, spelling, is_first, is_last)
           and needle.needs_edge_before == is_first
@@ -100,7 +100,7 @@ spec fn has_needles_for(needles: [Needle], word: Word, is_first: Bool, is_last: 
 
 spec fn is_clue_for(clue: Clue, words: [Word], at: Int) -> Bool {
   0 <= at < words.size
-    and has_needles_for(clue.needles, words[at], at == 0, at == words.size - 1)
+    and words[at].is_covered_by(clue.needles, at == 0, at == words.size - 1)
     and clue.nearest == words[..at + 1].sum(word => word.shortest()) + spaces_in(words, at + 1)
     and clue.farthest == words[..at + 1].sum(word => word.longest()) + spaces_in(words, at + 1)
 }
@@ -175,7 +175,7 @@ proof fn written_word_has_needle(
   begins: Bool,
   ends: Bool,
 ) {
-  require 0 <= start <= end <= piece.size, has_needles_for(clue.needles, word, is_first, is_last)
+  require 0 <= start <= end <= piece.size, word.is_covered_by(clue.needles, is_first, is_last)
   require is_written_as(word, piece[start..end], (begins or not is_first) and (ends or not is_last))
   require if is_first { start == 0 } else { piece.get(start - 1) == ' ' }
   require if is_last { end == piece.size } else { piece.get(end) == ' ' }
