@@ -1,6 +1,7 @@
 // Finds every occurrence of a set of phrases in one pass over a text.
 import ./mixes { Clue, Word }
 import ./needles { Ends, Needle, NeedleSearch, misses_none }
+import ./patterns { Pattern }
 import ./phrases { Phrase, key_text, phrase_key }
 import ./search_key { Case, KeyText, SearchKey }
 import ./span { Span, are_in_order, has_around }
@@ -25,26 +26,12 @@ pub type Finder {
 }
   claim @patterns.size == @phrases.size
   claim every index, pattern in @patterns {
-    are_words_of(pattern.words, phrase_key(@phrases[index], @case), @entries, @case)
+    tables.are_words_of(pattern.words, phrase_key(@phrases[index], @case), @entries, @case)
+      and pattern.needs_whole_words == @needs_whole_words
   }
 
   claim every index, pattern in @patterns { owns_a_clue(index, pattern, @owners) }
   claim every pattern in @patterns { is_searched_for(pattern, @search.needles) }
-
-type Pattern { words: List<Word>, clues: List<Clue> }
-  claim every clue in @clues { clue.is_in_every_mix(@words) }
-
-// A phrase's words are what stands between its spaces. If none has a spelling, it's kept whole.
-spec fn are_words_of(words: [Word], key: [u8], entries: [Entry], case: Case) -> Bool {
-  opaque
-  if words.any(word => word.spellings.size > 0) {
-    return tables.are_words_of(words, key, entries, case)
-  }
-
-  words.size == 1 and words[0].typed == key and any parts: List<Word> {
-    tables.are_words_of(parts, key, entries, case) and parts.all(part => part.spellings.size == 0)
-  }
-}
 
 // Of phrases that would match the same text without a table, only the first is kept.
 spec fn without_repeats(given: [Phrase], case: Case) -> [Phrase] {
@@ -72,7 +59,8 @@ pub fn Finder.new(
   for at, phrase in given {
     invariant phrases == without_repeats(given[..at], case) and patterns.size == phrases.size
     invariant every index, pattern in patterns {
-      are_words_of(pattern.words, phrase_key(phrases[index], case), entries, case)
+      tables.are_words_of(pattern.words, phrase_key(phrases[index], case), entries, case)
+        and pattern.needs_whole_words == needs_whole_words
     }
 
     invariant every key: Text {
@@ -81,8 +69,7 @@ pub fn Finder.new(
 
     key = key_text(phrase, case)
     if seen.add(key) {
-      words = words_of(key, spellings)
-      patterns.push(Pattern { clues: mixes.clues(words), words })
+      patterns.push(Pattern(key, spellings.words_of(key), needs_whole_words))
       phrases.push(phrase)
     }
   }
@@ -96,19 +83,6 @@ pub fn Finder.new(
     owners: owners_of(patterns),
     patterns,
     search,
-  }
-}
-
-fn words_of(key: KeyText, spellings: Spellings) -> List<Word> {
-  claim are_words_of(result, key, spellings.entries, spellings.case)
-
-  words = spellings.words_of(key)
-
-  // A whole phrase is rarer than any of its words, and quicker to compare.
-  if words.all(word => word.spellings.is_empty()) {
-    [Word { typed: key, spellings: Set() }]
-  } else {
-    words
   }
 }
 
@@ -152,8 +126,7 @@ fn owners_of(patterns: [Pattern]) -> Map<Needle, List<Size>> {
   for index, pattern in patterns {
     invariant every earlier in 0..index { owns_a_clue(earlier, patterns[earlier], owners) }
 
-    longest = pattern.words.find_max_by(word => word.typed.size) else panic("there's a word")
-    needles = pattern.clues[longest].needles
+    needles = pattern.longest_clue().needles
     for at, needle in needles {
       invariant every earlier in 0..index { owns_a_clue(earlier, patterns[earlier], owners) }
       invariant every done in needles[..at] { (owners.get(done) else []).has(index) }
@@ -333,7 +306,7 @@ fn Finder.outer_spans(self, index: Size, ends: Ends, text: Str, key: SearchKey) 
   }
 
   clue = @patterns[index].rarest_clue(ends)
-  var spans = @outer_hits(index, clue, ends_of(clue, ends), text, key)
+  var spans = @outer_hits(index, clue, clue.ends_in(ends), text, key)
   spec hits = spans
   for at in 0..spans.size {
     // The spans so far have been taken from the key back to the text.
@@ -414,12 +387,59 @@ fn Finder.outer_hits(
 
 // Returns the end of the longest hit that begins at `start` in the key.
 fn Finder.farthest_end(self, index: Size, start: Size, text: Str, key: SearchKey) -> Size? {
-  claim if result is some(end) { start < end and @is_hit(index, start, end, text, key) }
-  claim every end in 0..=key.text.size {
-    if @is_hit(index, start, end, text, key) { result is some(farthest) and end <= farthest }
-  }
+  claim @is_farthest_end(result, index, start, text, key)
 
-  words = @patterns[index].words
+  match @patterns[index].comparison {
+    :whole(phrase) => @end_of_whole(index, phrase, start, text, key)
+    :by_word(words) => @farthest_end_by_word(index, words, start, text, key)
+  }
+}
+
+// A hit goes from `start` to `farthest`, and none goes further. If it's none, no hit begins there.
+spec fn Finder.is_farthest_end(
+  self,
+  farthest: Size?,
+  index: Int,
+  start: Int,
+  text: Str,
+  key: SearchKey,
+) -> Bool {
+  (if farthest is some(end) { start < end and @is_hit(index, start, end, text, key) })
+    and every end in 0..=key.text.size {
+      if @is_hit(index, start, end, text, key) { farthest is some(last) and end <= last }
+    }
+}
+
+fn Finder.end_of_whole(
+  self,
+  index: Size,
+  phrase: KeyText,
+  start: Size,
+  text: Str,
+  key: SearchKey,
+) -> Size? {
+  proved require index < @patterns.size and mixes.is_only_mix(phrase, @patterns[index].words)
+  claim @is_farthest_end(result, index, start, text, key)
+
+  if not key.text.bytes[start..].starts_with(phrase) { return none }
+  end = start + phrase.size
+  is_allowed = not @patterns[index].needs_whole_words
+    or word_edges.is_edge(text, key.original_offset(start))
+      and word_edges.is_edge(text, key.original_offset(end))
+  if is_allowed { end } else { none }
+}
+
+fn Finder.farthest_end_by_word(
+  self,
+  index: Size,
+  words: [Word],
+  start: Size,
+  text: Str,
+  key: SearchKey,
+) -> Size? {
+  proved require index < @patterns.size and identical(words, @patterns[index].words)
+  claim @is_farthest_end(result, index, start, text, key)
+
   rest = key.text.bytes[start..]
   prove every end in 0..=key.text.size {
     if @is_hit(index, start, end, text, key) {
@@ -427,11 +447,6 @@ fn Finder.farthest_end(self, index: Size, start: Size, text: Str, key: SearchKey
     }
   } by {
     hit_is_whole_characters(self, index, start, end, text, key)
-  }
-
-  // This is only a shortcut, for the usual search, where edges don't matter.
-  if words is [whole] and whole.spellings.is_empty() and not @needs_whole_words {
-    return if rest.starts_with(whole.typed) { start + whole.typed.size } else { none }
   }
 
   // Edges take longer to look up, so that waits until there's a mix which may need them.
@@ -455,7 +470,8 @@ fn Finder.farthest_end(self, index: Size, start: Size, text: Str, key: SearchKey
     begins_at_edge = word_edges.is_edge(text, key.original_offset(start))
     ends_at_edge = word_edges.is_edge(text, key.original_offset(start + size))
     is_allowed = begins_at_edge and ends_at_edge
-      or not @needs_whole_words and mixes.sizes(words, rest, begins_at_edge, ends_at_edge).has(size)
+      or not @patterns[index].needs_whole_words
+        and mixes.sizes(words, rest, begins_at_edge, ends_at_edge).has(size)
     prove is_allowed == @is_hit(index, start, start + size, text, key)
     if is_allowed { farthest = max(farthest else 0, start + size) }
   }
@@ -479,25 +495,4 @@ fn Finder.candidates(self, ends: Ends) -> Set<Size> {
   }
 
   indexes
-}
-
-// Returns the clue that leaves the fewest starts to try. Only the text can tell which that is,
-// since a long word may be frequent, and a short abbreviation rare.
-fn Pattern.rarest_clue(self, ends: Ends) -> read Clue {
-  @clues.min_by(clue => {
-    finds = clue.needles.sum(needle => ends.get(needle)?.size else 0)
-    finds * (clue.farthest - clue.nearest + 1)
-  }) else panic("there's a word")
-}
-
-fn ends_of(clue: Clue, ends: Ends) -> List<Size> {
-  claim result.is_sorted()
-  claim every needle in clue.needles {
-    every end in (ends.get(needle) else []) { result.has(end) }
-  }
-
-  var all = List<Size>()
-  for needle in clue.needles { all.extend(ends.get(needle) else []) }
-  all.sort()
-  all
 }

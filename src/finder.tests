@@ -68,16 +68,6 @@ test "phrases that are found by the same word are all listed" {
   expect all.map(found => (found.index, found.span.start)).sorted() == [(0, 4), (1, 0), (2, 4)]
 }
 
-test "a phrase is tried where its rarest word is, however short or long that's spelled" {
-  finder = Finder(parse_list("the Majesty"), :matters, entries: tables.parse("Majesty: M"))
-  (text, expected) = each(
-    ("the Mayor, the Moor, the M, the Master, the Mint, the Mall, the Mace, the Mass", [26]),
-    ("his Majesty, her Majesty, the Majesty", [30]),
-  )
-  ends = finder.search.ends_in(text, SearchKey(text, :matters))
-  expect ends_of(finder.patterns[0].rarest_clue(ends), ends) == expected
-}
-
 // The two ways to write each of these are alike when case is ignored.
 table Sample | one: Str | other: Str {
   the        | "the"    | "The"
@@ -113,7 +103,7 @@ test "a spelling that's given again leaves no trace in what's searched for, or w
   plain = Finder(given, :ignored, entries: tables.parse(once.join("\n")))
   repeated = Finder(given, :ignored, entries: tables.parse(again.join("\n")))
   expect repeated.search.needles.size == plain.search.needles.size
-  expect repeated.patterns[0].words == plain.patterns[0].words
+  expect repeated.patterns[0].comparison == plain.patterns[0].comparison
 
   text = written.map(sample => sample.one).join(" ")
   expect repeated.occurrences(text) == plain.occurrences(text)

@@ -1,6 +1,6 @@
 // Matches a phrase whose words may each be spelled in several ways. The mixes are far too many to
 // list, so it goes a word at a time. All the text here is that of SearchKeys.
-import ./needles { Needle }
+import ./needles { Ends, Needle }
 import ./search_key { KeyText, SearchKey }
 
 part proofs/mixes
@@ -25,6 +25,20 @@ pub spec fn is_mix(words: [Word], piece: [u8], begins_at_edge: Bool, ends_at_edg
       and is_mix(words[..words.size - 1], piece[..space], begins_at_edge, true)
       and is_written_as(last, piece[space + 1..], ends_at_edge)
   }
+}
+
+// Nothing but `phrase` is a mix of these words, and it is one wherever it stands.
+pub spec fn is_only_mix(phrase: [u8], words: [Word]) -> Bool {
+  opaque
+  every piece: List<u8> {
+    every begins: Bool {
+      every ends: Bool { is_mix(words, piece, begins, ends) == (piece == phrase) }
+    }
+  }
+}
+
+pub spec fn are_typed_as(words: [Word], parts: [[u8]]) -> Bool {
+  words.size == parts.size and every at, word in words { word.typed == parts[at] }
 }
 
 // Returns the size of each mix that `text` begins with.
@@ -112,6 +126,19 @@ fn add_ends(edit ends: List<Size>, word: Word, text: [u8], start: Size, may_resp
 // `nearest` to `farthest` bytes after its own start.
 pub data Clue { needles: List<Needle>, nearest: Size, farthest: Size }
 
+// Returns the places where the clue's needles end, in order.
+pub fn Clue.ends_in(self, ends: Ends) -> List<Size> {
+  claim result.is_sorted()
+  claim every needle in @needles {
+    every end in (ends.get(needle) else []) { result.has(end) }
+  }
+
+  var all = List<Size>()
+  for needle in @needles { all.extend(ends.get(needle) else []) }
+  all.sort()
+  all
+}
+
 // Each of the clue's needles ends only at these places.
 pub spec fn Clue.ends_only_at(self, places: [Size], text: Str, key: SearchKey) -> Bool {
   every needle in @needles { needle.ends_only_at(places, text, key) }
@@ -139,13 +166,24 @@ pub spec fn Clue.is_in_every_mix(self, words: [Word]) -> Bool {
   }
 }
 
-// Returns a clue for each word. Any one of them leads to all of the mixes.
+// Returns the clue for a phrase that can only be written one way.
+pub fn whole_clue(phrase: KeyText) -> Clue {
+  claim every words: List<Word> {
+    if is_only_mix(phrase, words) { result.is_in_every_mix(words) }
+  }
+
+  Clue { needles: [Needle { text: phrase }], nearest: phrase.size, farthest: phrase.size }
+}
+
+// Returns a clue for each word, in order. Any one of them leads to all of the mixes.
 pub fn clues(words: [Word]) -> List<Clue> {
-  claim result.size == words.size and every clue in result { clue.is_in_every_mix(words) }
+  claim result.size == words.size and every at, clue in result { is_clue_for(clue, words, at) }
+  claim every clue in result { clue.is_in_every_mix(words) }
 
   var all = List<Clue>(), nearest = 0, farthest = 0
   for at, word in words {
-    invariant all.size == at and every clue in all { clue.is_in_every_mix(words) }
+    invariant all.size == at and every done, clue in all { is_clue_for(clue, words, done) }
+    invariant every clue in all { clue.is_in_every_mix(words) }
 
     // These are the least and the most that the words so far can take, with their spaces.
     invariant nearest == words[..at].sum(each_word => each_word.shortest()) + spaces_in(words, at)

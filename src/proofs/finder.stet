@@ -224,14 +224,12 @@ proof fn typed_occurs(finder: Finder, index: Int, text: Str, span: Span) {
   key = phrase_key(finder.phrases[index], finder.case)
   words = finder.patterns[index].words
   search_key.match_is_piece(text, span.start, span.end, key, finder.case)
-  if words.size != 1 or words[0].typed != key {
-    mixes.typed_is_mix(
-      words,
-      key.parts(' '),
-      not word_edges.is_inside_word(text, span.start),
-      not word_edges.is_inside_word(text, span.end),
-    )
-  }
+  mixes.typed_is_mix(
+    words,
+    key.parts(' '),
+    not word_edges.is_inside_word(text, span.start),
+    not word_edges.is_inside_word(text, span.end),
+  )
 }
 
 proof fn plain_occurs_as_typed(plain: Finder, index: Int, text: Str, span: Span) {
@@ -240,11 +238,14 @@ proof fn plain_occurs_as_typed(plain: Finder, index: Int, text: Str, span: Span)
 
   key = phrase_key(plain.phrases[index], plain.case)
   words = plain.patterns[index].words
-  if tables.are_words_of(words, key, plain.entries, plain.case) {
-    tables.no_table_no_spellings(words, key, plain.entries, plain.case)
-  }
-
-  prove words.size == 1 and words[0].typed == key and words[0].spellings.size == 0
+  tables.no_table_no_spellings(words, key, plain.entries, plain.case)
+  mixes.plain_mix_is_typed(
+    words,
+    key.parts(' '),
+    search_key.key_of(text[span.start..span.end].chars.remaining(), plain.case),
+    not word_edges.is_inside_word(text, span.start),
+    not word_edges.is_inside_word(text, span.end),
+  )
 }
 
 proof fn typed_never_nests(finder: Finder, index: Int, text: Str, inner: Span, outer: Span) {

@@ -28,13 +28,49 @@ pub proof fn mix_is_text(words: [Word], piece: [u8], begins: Bool, ends: Bool) {
 
 pub proof fn typed_is_mix(words: [Word], parts: [[u8]], begins: Bool, ends: Bool) {
   decreases words.size
-  require words.size == parts.size and words.size > 0
-  require every at, word in words { word.typed == parts[at] }
+  require are_typed_as(words, parts) and words.size > 0
   claim is_mix(words, parts.join(" "), begins, ends)
 
   if words.size > 1 {
     last = words.size - 1
     typed_is_mix(words[..last], parts[..last], begins, true)
+  }
+}
+
+// If no word has a spelling, the only mix is the phrase as typed.
+pub proof fn plain_words_have_one_mix(words: [Word], phrase: [u8]) {
+  require are_typed_as(words, phrase.parts(' ')), every word in words { word.spellings.size == 0 }
+  claim is_only_mix(phrase, words)
+
+  prove every piece: List<u8> {
+    every begins: Bool {
+      every ends: Bool { is_mix(words, piece, begins, ends) == (piece == phrase) }
+    }
+  } by {
+    typed_is_mix(words, phrase.parts(' '), begins, ends)
+    if is_mix(words, piece, begins, ends) {
+      plain_mix_is_typed(words, phrase.parts(' '), piece, begins, ends)
+    }
+  }
+}
+
+pub proof fn plain_mix_is_typed(
+  words: [Word],
+  parts: [[u8]],
+  piece: [u8],
+  begins: Bool,
+  ends: Bool,
+) {
+  decreases words.size
+  require are_typed_as(words, parts), every word in words { word.spellings.size == 0 }
+  require is_mix(words, piece, begins, ends)
+  claim piece == parts.join(" ")
+
+  last = words.size - 1
+  prove every space in 0..piece.size {
+    if splits_at(words, piece, space, begins, ends) { piece == parts.join(" ") }
+  } by {
+    plain_mix_is_typed(words[..last], parts[..last], piece[..space], begins, true)
   }
 }
 
