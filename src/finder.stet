@@ -1,9 +1,10 @@
 // Finds every occurrence of a set of phrases in one pass over a text.
-import ./mixes { Clue, Word }
+import ./hits
+import ./mixes
 import ./needles { Ends, Needle, NeedleSearch, misses_none }
 import ./patterns { Pattern }
 import ./phrases { Phrase, key_text, phrase_key }
-import ./search_key { Case, KeyText, SearchKey }
+import ./search_key { Case, SearchKey }
 import ./span { Span, are_in_order, has_around }
 import ./tables { Entry, Spellings }
 import ./word_edges
@@ -147,19 +148,7 @@ pub spec fn Finder.occurs(self, index: Int, text: Str, span: Span) -> Bool {
     0 <= index < @phrases.size and span.start < span.end <= text.size
   }
 
-  piece = text.slice(span.start, span.end) else return false
-  key = search_key.key_of(piece.chars.remaining(), @case)
-  search_key.is_match(text.chars.remaining(), span.start, span.end, key, @case)
-    and @accepts(index, key, text, span.start, span.end)
-}
-
-// `piece` is the key of the text from `start` to `end`.
-spec fn Finder.accepts(self, index: Int, piece: [u8], text: Str, start: Int, end: Int) -> Bool {
-  begins_at_edge = not word_edges.is_inside_word(text, start)
-  ends_at_edge = not word_edges.is_inside_word(text, end)
-  0 <= index < @patterns.size
-    and mixes.is_mix(@patterns[index].words, piece, begins_at_edge, ends_at_edge)
-    and (begins_at_edge and ends_at_edge or not @needs_whole_words)
+  0 <= index < @patterns.size and @patterns[index].occurs(text, span, @case)
 }
 
 // The occurrences of any one phrase come in order of position, and none lies within another.
@@ -214,7 +203,7 @@ pub fn Finder.occurrences(self, text: Str) -> List<Found> {
       }
     }
 
-    spans = @outer_spans(index, ends, text, key)
+    spans = @spans_of(index, ends, text, key)
     spec earlier = all
     for at, span in spans {
       invariant all.size == earlier.size + at and all[..earlier.size] == earlier
@@ -229,7 +218,7 @@ pub fn Finder.occurrences(self, text: Str) -> List<Found> {
       candidates.has(found.index)
     }
   } by {
-    occurrence_has_needle(self, found.index, found.span, ends, text, key)
+    occurrence_has_every_clue(self, found.index, found.span, ends, text, key)
   }
 
   all
@@ -294,191 +283,6 @@ spec fn Finder.is_as_typed(self, index: Int, text: Str, span: Span) -> Bool {
         or word_edges.is_inside_word(text, span.end)))
 }
 
-// Returns the occurrences of one phrase, except those that lie within another.
-fn Finder.outer_spans(self, index: Size, ends: Ends, text: Str, key: SearchKey) -> List<Span> {
-  proved require is_key_of(key, text, @case)
-  require index < @patterns.size
-  claim are_in_order(result) and every span in result { @occurs(index, text, span) }
-  claim if misses_none(ends, @search.needles, text, key) {
-    every span: Span {
-      if @occurs(index, text, span) { has_around(result, span.start, span.end) }
-    }
-  }
-
-  clue = @patterns[index].rarest_clue(ends)
-  var spans = @outer_hits(index, clue, clue.ends_in(ends), text, key)
-  spec hits = spans
-  for at in 0..spans.size {
-    // The spans so far have been taken from the key back to the text.
-    invariant every i in 0..at { original_span(key, hits[i].start, hits[i].end, spans[i]) }
-
-    hit = spans[at]
-    spans[at] = Span { start: key.original_offset(hit.start), end: key.original_offset(hit.end) }
-  }
-
-  proof hits_lead_to_spans(self, index, hits, spans, text, key)
-  spans
-}
-
-// The key from `start` to `end` is a mix of this phrase's words, in a place where that may be.
-spec fn Finder.is_hit(self, index: Int, start: Int, end: Int, text: Str, key: SearchKey) -> Bool {
-  opaque
-
-  claim if result {
-    0 <= index < @patterns.size and 0 <= start <= end <= key.text.size
-  }
-
-  0 <= start <= end <= key.text.size
-    and @accepts(index, key.text.bytes[start..end], text, key.offset(start), key.offset(end))
-}
-
-// The same as `outer_spans`, but these are spans of the key.
-fn Finder.outer_hits(
-  self,
-  index: Size,
-  clue: Clue,
-  needle_ends: [Size],
-  text: Str,
-  key: SearchKey,
-) -> List<Span> {
-  proved require needle_ends.is_sorted()
-  proved require index < @patterns.size and clue.is_in_every_mix(@patterns[index].words)
-  claim are_in_order(result)
-    and every hit in result { @is_hit(index, hit.start, hit.end, text, key) }
-  claim if clue.ends_only_at(needle_ends, text, key) { @covers_all(result, index, text, key) }
-
-  var hits = List<Span>(), untried = 0, reached = 0
-  for at, needle_end in needle_ends {
-    invariant untried >= 0 and every i in 0..at { needle_ends[i] - clue.nearest < untried }
-    invariant are_in_order(hits) and reached == (hits.last()?.end else 0)
-    invariant @covers_before(untried, hits, index, clue, needle_ends, text, key)
-
-    first = max(untried, needle_end - clue.farthest)
-    untried = max(first, needle_end - clue.nearest + 1)
-    for start in first..untried {
-      invariant are_in_order(hits) and reached == (hits.last()?.end else 0)
-      invariant every hit in hits {
-        hit.start < start and hit.end <= reached and @is_hit(index, hit.start, hit.end, text, key)
-      }
-
-      // No hit that begins earlier has been missed.
-      invariant @covers_before(start, hits, index, clue, needle_ends, text, key)
-
-      // The starts are tried in order, so a hit is within an earlier one unless it reaches further.
-      if @farthest_end(index, start, text, key) is some(end) and end > reached {
-        hits.push(Span { start, end })
-        reached = end
-      }
-    }
-  }
-
-  prove every start in 0..=key.text.size {
-    every end in 0..=key.text.size {
-      if clue.ends_only_at(needle_ends, text, key) and @is_hit(index, start, end, text, key) {
-        has_around(hits, start, end)
-      }
-    }
-  } by {
-    hit_has_needle(self, index, start, end, clue, text, key)
-  }
-
-  hits
-}
-
-// Returns the end of the longest hit that begins at `start` in the key.
-fn Finder.farthest_end(self, index: Size, start: Size, text: Str, key: SearchKey) -> Size? {
-  claim @is_farthest_end(result, index, start, text, key)
-
-  match @patterns[index].comparison {
-    :whole(phrase) => @end_of_whole(index, phrase, start, text, key)
-    :by_word(words) => @farthest_end_by_word(index, words, start, text, key)
-  }
-}
-
-// A hit goes from `start` to `farthest`, and none goes further. If it's none, no hit begins there.
-spec fn Finder.is_farthest_end(
-  self,
-  farthest: Size?,
-  index: Int,
-  start: Int,
-  text: Str,
-  key: SearchKey,
-) -> Bool {
-  (if farthest is some(end) { start < end and @is_hit(index, start, end, text, key) })
-    and every end in 0..=key.text.size {
-      if @is_hit(index, start, end, text, key) { farthest is some(last) and end <= last }
-    }
-}
-
-fn Finder.end_of_whole(
-  self,
-  index: Size,
-  phrase: KeyText,
-  start: Size,
-  text: Str,
-  key: SearchKey,
-) -> Size? {
-  proved require index < @patterns.size and mixes.is_only_mix(phrase, @patterns[index].words)
-  claim @is_farthest_end(result, index, start, text, key)
-
-  if not key.text.bytes[start..].starts_with(phrase) { return none }
-  end = start + phrase.size
-  is_allowed = not @patterns[index].needs_whole_words
-    or word_edges.is_edge(text, key.original_offset(start))
-      and word_edges.is_edge(text, key.original_offset(end))
-  if is_allowed { end } else { none }
-}
-
-fn Finder.farthest_end_by_word(
-  self,
-  index: Size,
-  words: [Word],
-  start: Size,
-  text: Str,
-  key: SearchKey,
-) -> Size? {
-  proved require index < @patterns.size and identical(words, @patterns[index].words)
-  claim @is_farthest_end(result, index, start, text, key)
-
-  rest = key.text.bytes[start..]
-  prove every end in 0..=key.text.size {
-    if @is_hit(index, start, end, text, key) {
-      start < end and mixes.is_mix(words, rest[..end - start], true, true)
-    }
-  } by {
-    hit_is_whole_characters(self, index, start, end, text, key)
-  }
-
-  // Edges take longer to look up, so that waits until there's a mix which may need them.
-  var farthest: Size? = none
-  sizes = mixes.sizes(words, rest, true, true)
-  prove every end in 0..=key.text.size {
-    if @is_hit(index, start, end, text, key) {
-      any size in sizes { start + size == end }
-    }
-  } by {
-    prove sizes.has(end - start)
-  }
-
-  for at, size in sizes {
-    invariant every tried in sizes[..at] {
-      if @is_hit(index, start, start + tried, text, key) {
-        farthest is some(end) and start + tried <= end
-      }
-    }
-
-    begins_at_edge = word_edges.is_edge(text, key.original_offset(start))
-    ends_at_edge = word_edges.is_edge(text, key.original_offset(start + size))
-    is_allowed = begins_at_edge and ends_at_edge
-      or not @patterns[index].needs_whole_words
-        and mixes.sizes(words, rest, begins_at_edge, ends_at_edge).has(size)
-    prove is_allowed == @is_hit(index, start, start + size, text, key)
-    if is_allowed { farthest = max(farthest else 0, start + size) }
-  }
-
-  farthest
-}
-
 // Returns the phrases that own a needle that was found. No other can occur.
 fn Finder.candidates(self, ends: Ends) -> Set<Size> {
   claim every index, pattern in @patterns {
@@ -495,4 +299,19 @@ fn Finder.candidates(self, ends: Ends) -> Set<Size> {
   }
 
   indexes
+}
+
+// Returns the occurrences of one phrase, except those that lie within another.
+fn Finder.spans_of(self, index: Size, ends: Ends, text: Str, key: SearchKey) -> List<Span> {
+  proved require key.is_of(text) and key.case == @case
+  require index < @patterns.size
+  claim are_in_order(result) and every span in result { @occurs(index, text, span) }
+  claim if misses_none(ends, @search.needles, text, key) {
+    every span: Span {
+      if @occurs(index, text, span) { has_around(result, span.start, span.end) }
+    }
+  }
+
+  pattern = @patterns[index]
+  hits.outer_spans(pattern, pattern.rarest_clue(ends), ends, text, key)
 }

@@ -1,5 +1,5 @@
 import ./helpers { finder_of, found_in }
-import ./phrases { parse, parse_list }
+import ./phrases { parse_list }
 
 test "phrases that overlap each other are all found" {
   expect found_in("the common good faith", ["the common good", "good faith", "common"])
@@ -13,52 +13,6 @@ test "a phrase can overlap itself" {
 test "a space matches any run of white space" {
   expect found_in("  good \u{a0} faith  good faith goodfaith", ["good faith"])
     == ["0@17:good faith", "0@2:good \u{a0} faith"]
-}
-
-// Returns each occurrence of one phrase as "START:TEXT".
-fn respelled_in(
-  text: Str,
-  typed: Str,
-  contents: Str,
-  case: Case = :matters,
-  needs_whole_words: Bool = false,
-) -> List<Text> {
-  phrase = parse(typed) else panic("a blank phrase")
-  all = Finder([phrase], case, needs_whole_words, tables.parse(contents)).occurrences(text)
-  all.map(found => "{found.span.start}:{text[found.span.start..found.span.end]}")
-}
-
-test "lines for a word add up, but work one way and don't chain" {
-  contents = "the: ye\nye: yee\nthe: þe"
-  expect respelled_in("the ye yee þe", "the", contents) == ["0:the", "4:ye", "11:þe"]
-  expect respelled_in("the ye yee þe", "ye", contents) == ["4:ye", "7:yee"]
-}
-
-test "a word is looked up with and without punctuation, and with its case unless that's ignored" {
-  expect respelled_in("syr, syr", "sir,", "sir: syr") == ["0:syr,"]
-  expect respelled_in("syr, syr.,", "sir.,", "sir.: syr").is_empty()
-  expect respelled_in("syr, syr", "sir,", "sir,: syr") == ["0:syr", "5:syr"]
-  expect respelled_in("Ye ye", "The", "the: ye").is_empty()
-  expect respelled_in("Ye ye", "Sır", "SIR: YE", :ignored) == ["0:Ye", "3:ye"]
-}
-
-test "a spelling isn't found inside a word, but a word as typed still is" {
-  text = "bathe goode, eye good, ye goods, ye goodes"
-  expect respelled_in(text, "the good", "the: ye\ngood: goode")
-    == ["2:the goode", "23:ye good", "33:ye good"]
-  expect respelled_in(text, "the good", "the: ye\ngood: goode", needs_whole_words: true).is_empty()
-}
-
-test "a match within another isn't listed, but one that only overlaps is" {
-  expect respelled_in("a b c", "b", each("b: a b c, a b", "b: a b, a b c")) == ["0:a b c"]
-  expect respelled_in("a b c", "b", "b: a b, b c") == ["0:a b", "2:b c"]
-}
-
-test "an outer match that isn't whole words doesn't hide one that is" {
-  contents = "so: a so b"
-  expect respelled_in("a so b so sox", "so so", contents) == ["0:a so b so", "7:so so"]
-  expect respelled_in("ab-a x", "b-a x", "b-a: a") == ["1:b-a x"]
-  expect respelled_in("ab-a x", "b-a x", "b-a: a", needs_whole_words: true) == ["3:a x"]
 }
 
 test "phrases that are found by the same word are all listed" {

@@ -4,6 +4,7 @@ import ./finder { Finder }
 import ./main
 import ./phrases
 import ./search_key { Case }
+import ./tables
 
 // Runs the real main once, on a simulated machine that has these files.
 pub fn run_with(files: [(Str, [u8])], arguments: Str) -> CommandResult {
@@ -35,6 +36,19 @@ pub fn found_in(text: Str, typed: [Str], case: Case = :matters) -> List<Text> {
   all
     .map(found => "{found.index}@{found.span.start}:{text[found.span.start..found.span.end]}")
     .sorted()
+}
+
+// Returns each occurrence of one phrase as "START:TEXT".
+pub fn respelled_in(
+  text: Str,
+  typed: Str,
+  contents: Str,
+  case: Case = :matters,
+  needs_whole_words: Bool = false,
+) -> List<Text> {
+  phrase = phrases.parse(typed) else panic("a blank phrase")
+  all = Finder([phrase], case, needs_whole_words, tables.parse(contents)).occurrences(text)
+  all.map(found => "{found.span.start}:{text[found.span.start..found.span.end]}")
 }
 
 // Returns them in order, without the surrogates, which no text can have.

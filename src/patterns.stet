@@ -2,7 +2,9 @@
 // has the plan, and says why there are two choices.
 import ./mixes { Clue, Word }
 import ./needles { Ends }
-import ./search_key { KeyText }
+import ./search_key { Case, KeyText }
+import ./span { Span }
+import ./word_edges
 
 // How a text is compared with a phrase. If no word has a spelling, the phrase is taken whole, since
 // that's rarer than any of its words, and quicker to compare.
@@ -25,6 +27,27 @@ pub type Pattern {
   // There's at least one clue, and any one of them leads to every mix.
   claim @longest < @clues.size
   claim every clue in @clues { clue.is_in_every_mix(@words) }
+
+// The span has the phrase in some mix of spellings, apart from the differences that a search
+// ignores.
+pub spec fn Pattern.occurs(self, text: Str, span: Span, case: Case) -> Bool {
+  opaque
+
+  claim if result { span.start < span.end <= text.size }
+
+  piece = text.slice(span.start, span.end) else return false
+  key = search_key.key_of(piece.chars.remaining(), case)
+  search_key.is_match(text.chars.remaining(), span.start, span.end, key, case)
+    and @accepts(key, text, span.start, span.end)
+}
+
+// `piece` is the key of the text from `start` to `end`.
+pub spec fn Pattern.accepts(self, piece: [u8], text: Str, start: Int, end: Int) -> Bool {
+  begins_at_edge = not word_edges.is_inside_word(text, start)
+  ends_at_edge = not word_edges.is_inside_word(text, end)
+  mixes.is_mix(@words, piece, begins_at_edge, ends_at_edge)
+    and (begins_at_edge and ends_at_edge or not @needs_whole_words)
+}
 
 pub fn Pattern.new(phrase: KeyText, take words: List<Word>, needs_whole_words: Bool) -> Pattern {
   proved require mixes.are_typed_as(words, phrase.bytes.parts(' '))

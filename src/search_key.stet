@@ -160,6 +160,8 @@ pub type SearchKey {
   claim are_in_order(@anchors)
   claim lead_back(@anchors, @original, @case)
 
+pub spec fn SearchKey.is_of(self, text: Str) -> Bool { @original == text.chars.remaining() }
+
 type Anchor { in_key: Int, in_original: Int }
 
 spec fn are_in_order(anchors: [Anchor]) -> Bool {

@@ -1,5 +1,5 @@
 import unicode
-import ./helpers { all_code_points }
+import ./helpers { all_code_points, respelled_in }
 
 // Returns each entry as "WORD=SPELLING|SPELLING".
 fn entries_in(contents: Str) -> List<Text> {
@@ -47,6 +47,20 @@ test "each word of a phrase gets the spellings on all of its lines" {
   words = listed.words_of("the good lord,")
   expect words.map(word => "{word.typed}={word.spellings.keys().join("|")}")
     == ["the=ye|þe", "good=", "lord,=lorde,"]
+}
+
+test "lines for a word add up, but work one way and don't chain" {
+  contents = "the: ye\nye: yee\nthe: þe"
+  expect respelled_in("the ye yee þe", "the", contents) == ["0:the", "4:ye", "11:þe"]
+  expect respelled_in("the ye yee þe", "ye", contents) == ["4:ye", "7:yee"]
+}
+
+test "a word is looked up with and without punctuation, and with its case unless that's ignored" {
+  expect respelled_in("syr, syr", "sir,", "sir: syr") == ["0:syr,"]
+  expect respelled_in("syr, syr.,", "sir.,", "sir.: syr").is_empty()
+  expect respelled_in("syr, syr", "sir,", "sir,: syr") == ["0:syr", "5:syr"]
+  expect respelled_in("Ye ye", "The", "the: ye").is_empty()
+  expect respelled_in("Ye ye", "Sır", "SIR: YE", :ignored) == ["0:Ye", "3:ye"]
 }
 
 test "all of Unicode's P is taken off a word's ends, and nothing else" {
