@@ -11,6 +11,8 @@ import ./phrases { Phrase }
 import ./search_key { Case }
 import ./tables { BadTable, Entry }
 
+const program = "concordance"
+
 // Lists every occurrence of each phrase in UTF-8 text files, in the middle of its context.
 data Options {
   files: Files,
@@ -41,28 +43,28 @@ Options is cli.Cli {
   tally as "--tally"
 }
 
+// What to search for: the phrases, and the lines of the tables.
+type Query { phrases: List<Phrase>, entries: List<Entry> = [] }
+
+// The two kinds of file that add to a Query.
+type Kind = phrase_list | spelling_table
+
+// Whether any list, table or file has been refused so far. Each is reported at once, and the rest
+// are still tried, so that one run names all that need mending.
+type Refusals { has_any: Bool = false }
+
 fn main() -> u8 {
   // What's shown is the concordance that all the files on the command line were added to.
   claim before output.show(shown, layout) {
     any cli.read<Options>(_, _, _, _, _) returned given {
       layout == Layout { width: given.width, has_tally: given.tally }
-        and any add_files(filled, files, joins_hyphens) returned true {
-          identical(files, given.files)
-            and joins_hyphens == given.join_hyphens
-            and identical(filled, shown)
+        and any gather(asked) returned some(gathered) {
+          identical(asked, given) and identical(gathered, shown)
         }
     }
   }
 
-  // Nothing is shown unless every list and table was read too, and nothing that was read had a NUL
-  // byte.
-  claim before output.show(_, _) {
-    any cli.read<Options>(_, _, _, _, _) returned given {
-      any add_lists(_, lists) returned true { identical(lists, given.phrase_files) }
-        and any add_tables(_, named) returned true { identical(named, given.tables) }
-    }
-  }
-
+  // Nothing is shown if anything that was read had a NUL byte.
   claim before output.show(_, _) {
     every io.read(_, _) returned bytes { not bytes.has(0) }
   }
@@ -70,98 +72,108 @@ fn main() -> u8 {
   // There's no other way to read one. Paging only looks for the pager's program.
   claim never uses files except [input.read, io.stat, io.is_same_file, output.page]
 
-  options = cli.read<Options>("concordance") catch e { return cli.report(e) }
-  (finder, is_complete) = make_finder(options) catch e { return cli.report(e) }
-
-  // The files are tried even if a list or a table was refused, so that one run names all that need
-  // mending.
-  var gathered = Concordance(finder)
-  has_files = add_files(edit gathered, options.files, options.join_hyphens)
-  if not (is_complete and has_files) { return 1 }
+  options = cli.read<Options>(program) catch e { return cli.report(e) }
+  gathered = (gather(options) catch e { return cli.report(e) }) else return 1
 
   layout = Layout { width: options.width, has_tally: options.tally }
-  output.show(gathered, layout) catch e { return io.report(1, "concordance: {e}") }
+  output.show(gathered, layout) catch e {
+    complain("{e}")
+    return 1
+  }
 
   0
 }
 
-// Also returns whether every list and table could be used. If not, the finder lacks something.
-fn make_finder(options: Options) -> (Finder, Bool) {
-  var given = options.phrases.map(typed => phrase_argument(typed))
-  has_lists = add_lists(edit given, options.phrase_files)
-  if has_lists and given.is_empty() {
-    fail cli.invalid("concordance", "give at least one phrase, with --phrase or --phrase-file")
-  }
-
-  var entries = List<Entry>()
-  has_tables = add_tables(edit entries, options.tables)
-
-  case: Case = if options.ignore_case { :ignored } else { :matters }
-  finder = Finder(given, case, options.whole_words, entries) catch _ {
-    fail cli.invalid("concordance", "the phrases are too many to search for at once")
-  }
-
-  (finder, has_lists and has_tables)
-}
-
-// Reports each list that can't be read, and returns false if there was one.
-fn add_lists(edit given: List<Phrase>, lists: [cli.File]) -> Bool {
-  claim result == input.read never failed
-  claim if result {
-    every io.read(_, _) returned bytes { not bytes.has(0) }
-  }
-
-  // Each list is tried once, in order.
-  claim input.read.calls.size == lists.size
-  claim before input.read(path) {
-    input.read.calls.size < lists.size and path == lists[input.read.calls.size].path()
-  }
-
-  var has_all = true
-  for list in lists {
-    given.append(phrases.parse_list(input.read(list.path()))) catch e {
-      Log.line("concordance: {e}")
-      has_all = false
+// Reads the phrases, the tables and the files, in that order. Returns none if any was refused, and
+// fails for a mistake on the command line.
+fn gather(options: Options) -> Concordance? {
+  // A concordance has all the files on the command line.
+  claim if succeeds and result is some(gathered) {
+    any add_files(filled, files, joins_hyphens, _) returned _ {
+      identical(files, options.files)
+        and joins_hyphens == options.join_hyphens
+        and identical(filled, gathered)
     }
   }
 
-  has_all
+  // There's a concordance just if nothing was refused.
+  claim if succeeds {
+    (result is not none)
+      == (input.read never failed and tables.parse never failed and add_file never failed)
+  }
+
+  // Then every list and table was read too, and nothing that was read had a NUL byte.
+  claim if succeeds and result is not none {
+    any add_to_query(_, kind, lists, _) returned _ {
+      kind is :phrase_list and identical(lists, options.phrase_files)
+    }
+      and any add_to_query(_, kind, named, _) returned _ {
+        kind is :spelling_table and identical(named, options.tables)
+      }
+      and every io.read(_, _) returned bytes { not bytes.has(0) }
+  }
+
+  var refusals = Refusals {}
+  var query = Query { phrases: options.phrases.map(typed => phrase_argument(typed)) }
+  add_to_query(edit query, :phrase_list, options.phrase_files, edit refusals)
+
+  // If a list was refused, the phrases may be in that one.
+  if query.phrases.is_empty() and not refusals.has_any {
+    fail cli.invalid(program, "give at least one phrase, with --phrase or --phrase-file")
+  }
+
+  add_to_query(edit query, :spelling_table, options.tables, edit refusals)
+  var gathered = Concordance(make_finder(query, options))
+  add_files(edit gathered, options.files, options.join_hyphens, edit refusals)
+  if refusals.has_any { none } else { gathered }
 }
 
-// Reports each table that can't be read and each bad line, and returns false if there was one.
-fn add_tables(edit entries: List<Entry>, named: [cli.File]) -> Bool {
-  claim result == (input.read never failed and tables.parse never failed)
-  claim if result {
+// Adds what's in each list or table that isn't refused.
+fn add_to_query(edit query: Query, kind: Kind, files: [cli.File], edit refusals: Refusals) {
+  claim refusals.has_any == (old refusals.has_any or input.read failed _ or tables.parse failed _)
+  claim if not refusals.has_any {
     every io.read(_, _) returned bytes { not bytes.has(0) }
   }
 
-  // Each table is tried once, in order.
-  claim input.read.calls.size == named.size
+  // Each file is tried once, in order.
+  claim input.read.calls.size == files.size
   claim before input.read(path) {
-    input.read.calls.size < named.size and path == named[input.read.calls.size].path()
+    input.read.calls.size < files.size and path == files[input.read.calls.size].path()
   }
 
-  var has_all = true
-  for file in named {
-    entries.append(tables.parse(input.read(file.path()))) catch e {
+  for file in files {
+    query.add(kind, input.read(file.path())) catch e {
       match e {
         BadTable(refused) => for line in refused.lines {
-          Log.line("concordance: {line.message(file.path().display())}")
+          complain(line.message(file.path().display()))
         }
-        else => Log.line("concordance: {e}")
+        else => complain("{e}")
       }
 
-      has_all = false
+      refusals.has_any = true
     }
   }
+}
 
-  has_all
+fn Query.add(edit self, kind: Kind, contents: Str) {
+  match kind {
+    :phrase_list => @phrases.append(phrases.parse_list(contents))
+    :spelling_table => @entries.append(tables.parse(contents))
+  }
+}
+
+// This takes the query so that the tables' lines are freed before any file is searched.
+fn make_finder(take query: Query, options: Options) -> Finder {
+  case: Case = if options.ignore_case { :ignored } else { :matters }
+  Finder(query.phrases, case, options.whole_words, query.entries) catch _ {
+    fail cli.invalid(program, "the phrases are too many to search for at once")
+  }
 }
 
 fn phrase_argument(typed: Str) -> Phrase {
-  text = system.raw_name_bytes(typed).into_text()
-    else fail cli.invalid("concordance", "a phrase isn't UTF-8")
-  phrases.parse(text) else fail cli.invalid("concordance", "a phrase can't be blank")
+  text =
+    system.raw_name_bytes(typed).into_text() else fail cli.invalid(program, "a phrase isn't UTF-8")
+  phrases.parse(text) else fail cli.invalid(program, "a phrase can't be blank")
 }
 
 // Each file in `seen` is one of the first `count` in `files`.
@@ -171,14 +183,20 @@ spec fn are_among(seen: Seen, files: [cli.File], count: Int) -> Bool {
   }
 }
 
-// Reports each file that can't be read, and returns false if there was one.
-fn add_files(edit gathered: Concordance, files: [cli.File], joins_hyphens: Bool) -> Bool {
-  claim result == add_file never failed
-  claim if result {
+// Searches each file that isn't refused.
+fn add_files(
+  edit gathered: Concordance,
+  files: [cli.File],
+  joins_hyphens: Bool,
+  edit refusals: Refusals,
+) {
+  claim refusals.has_any == (old refusals.has_any or add_file failed _)
+  claim if not refusals.has_any {
     every io.read(_, _) returned bytes { not bytes.has(0) }
   }
 
-  claim if result {
+  claim add_file failed _ or input.read never failed
+  claim if add_file never failed {
     gathered.documents.size == old gathered.documents.size + input.read.calls.size
   }
 
@@ -193,15 +211,13 @@ fn add_files(edit gathered: Concordance, files: [cli.File], joins_hyphens: Bool)
   // A file can only be skipped in favor of one that came before it.
   claim before add_file(_, earlier, _, _) { are_among(earlier, files, add_file.calls.size) }
 
-  var seen = Seen(), has_all = true
+  var seen = Seen()
   for file in files {
     add_file(edit gathered, edit seen, file, joins_hyphens) catch e {
-      Log.line("concordance: {e}")
-      has_all = false
+      complain("{e}")
+      refusals.has_any = true
     }
   }
-
-  has_all
 }
 
 // Skips a file that's already in `seen`, under any name, so that nothing is counted twice.
@@ -237,3 +253,5 @@ fn add_file(edit gathered: Concordance, edit seen: Seen, file: cli.File, joins_h
   seen[identity] = file
   gathered.add(Document(file.text(), input.read(file.path()), joins_hyphens))
 }
+
+fn complain(message: LogLine) { Log.line("concordance: {message}") }
