@@ -102,8 +102,9 @@ fn outer_hits(
   hits
 }
 
-// Returns the end of the longest hit that begins at `start` in the key.
-fn farthest_end(pattern: Pattern, start: Size, text: Str, key: SearchKey) -> Size? {
+// Returns the end of the longest hit that begins at `start` in the key. This runs for every start,
+// and a search with a table is about a fifth slower unless it and its two cases are inline.
+inline fn farthest_end(pattern: Pattern, start: Size, text: Str, key: SearchKey) -> Size? {
   claim is_farthest_end(result, pattern, start, text, key)
 
   match pattern.comparison {
@@ -126,7 +127,7 @@ spec fn is_farthest_end(
     }
 }
 
-fn end_of_whole(
+inline fn end_of_whole(
   pattern: Pattern,
   phrase: KeyText,
   start: Size,
@@ -144,7 +145,7 @@ fn end_of_whole(
   if is_allowed { end } else { none }
 }
 
-fn farthest_end_by_word(
+inline fn farthest_end_by_word(
   pattern: Pattern,
   words: [Word],
   start: Size,
