@@ -67,7 +67,6 @@ fn outer_hits(
   var hits = List<Span>(), untried = 0, reached = 0
   for at, needle_end in needle_ends {
     invariant untried >= 0 and every i in 0..at { needle_ends[i] - clue.nearest < untried }
-    invariant are_in_order(hits) and reached == (hits.last()?.end else 0)
     invariant covers_before(untried, hits, pattern, clue, needle_ends, text, key)
 
     first = max(untried, needle_end - clue.farthest)

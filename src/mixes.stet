@@ -185,8 +185,10 @@ pub fn clues(words: [Word]) -> List<Clue> {
     invariant all.size == at and every done, clue in all { is_clue_for(clue, words, done) }
     invariant every clue in all { clue.is_in_every_mix(words) }
 
-    // These are the least and the most that the words so far can take, with their spaces.
+    // This is the least that the words so far can take, with their spaces.
     invariant nearest == words[..at].sum(each_word => each_word.shortest()) + spaces_in(words, at)
+
+    // And this is the most.
     invariant farthest == words[..at].sum(each_word => each_word.longest()) + spaces_in(words, at)
 
     is_last = at == words.size - 1

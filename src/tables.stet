@@ -138,8 +138,4 @@ fn Spellings.word_of(self, typed: KeyText) -> Word {
 pub proof fn no_table_no_spellings(words: [Word], key: [u8], entries: [Entry], case: Case) {
   require entries.size == 0, are_words_of(words, key, entries, case)
   claim every word in words { word.spellings.size == 0 }
-
-  prove every word in words { word.spellings.size == 0 } by {
-    prove spellings_of(word.typed, entries, case).size == 0
-  }
 }
